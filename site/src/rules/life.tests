@@ -1,0 +1,20 @@
+test "Waman serves from 16 to 55, and meets four travelers" {
+  lives = List.filled_by(errands_per_life, errand => Life { errand })
+  expect lives.all(life => life.name() == "Waman")
+  expect lives[0].age() == 16 and lives[13].age() == 55
+  expect lives.filter(life => life.meets_traveler()).map(life => life.errand) == [1, 4, 8, 11]
+}
+
+test "the next runner is young, and is left just the newest keepsake" {
+  var life = Life { errand: 13, keepsakes: [:good(:fish), :place(:sea)] }
+  life.finish_errand()
+  expect life.name() == "Kusi" and life.age() == 16 and life.home() == :weaver
+  expect life.keepsakes == [:place(:sea)]
+}
+
+test "the same gift isn't kept twice" {
+  var life = Life {}
+  life.keep(:good(:fish))
+  life.keep(:good(:fish))
+  expect life.keepsakes == [:good(:fish)]
+}

@@ -1,0 +1,45 @@
+// Feeling down one cord, a knot at a time.
+import ./bundle { Cord }
+import ./knots { Knot, tie, total }
+
+// How long his thumb takes to reach the next knot, or the end of the cord.
+pub const slide_ms = 600
+
+// He has passed `felt` knots. `idle_ms` is the time since the last of them, or since he finished.
+pub type Reading {
+  pub readonly cord: Cord,
+  pub readonly knots: List<Knot>,
+  pub readonly felt: Size,
+  pub readonly is_done: Bool,
+  pub readonly idle_ms: Int,
+}
+  claim total(@knots) == @cord.count
+  claim @felt <= @knots.size
+  claim if @is_done { @felt == @knots.size }
+
+pub fn Reading.new(cord: Cord) -> Reading {
+  Reading { cord, knots: tie(cord.count), felt: 0, is_done: false, idle_ms: 0 }
+}
+
+// What the knots that he has passed add up to. The sky shows this many clouds.
+pub fn Reading.tally(self) -> Int {
+  claim 0 <= result <= @cord.count
+  claim if @is_done { result == @cord.count }
+
+  total(@knots[..@felt])
+}
+
+// Moves his thumb to the next knot. Only at the cord's end does he know that there are no more.
+pub fn Reading.feel_next(edit self) {
+  claim @cord == old @cord
+  claim if old @felt < @knots.size { @felt == old @felt + 1 and not @is_done } else { @is_done }
+
+  if @is_done { return }
+  if @felt < @knots.size { @felt += 1 } else { @is_done = true }
+  @idle_ms = 0
+}
+
+pub fn Reading.advance(edit self, ms: Int) {
+  @idle_ms += ms
+  if @idle_ms >= slide_ms { @feel_next() }
+}
