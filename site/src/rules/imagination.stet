@@ -1,0 +1,46 @@
+// What a runner pictures. Every figure in the sky comes from `imagine`.
+import ./bundle { Subject }
+import ./guesses { Figure, Piece, guess }
+import ./keepsakes { keepsake_for }
+import ./life { Home, Life }
+import ./sights { has_seen, is_around }
+
+pub fn imagine(life: Life, subject: Subject) -> Figure {
+  claim every piece in result.pieces { has_seen(life, piece.shape) }
+  claim not result.pieces.is_empty()
+  claim life.keepsakes.has(subject) == (result.pieces == [Piece { shape: :real(subject) }])
+
+  proof guesses_use_what_is_around(life.home(), subject)
+  if not life.keepsakes.has(subject) { return guess(life.home(), subject) }
+  Figure { thought: keepsake_for(subject).lesson, pieces: [Piece { shape: :real(subject) }] }
+}
+
+proof fn guesses_use_what_is_around(home: Home, subject: Subject) {
+  claim every piece in guess(home, subject).pieces {
+    piece.shape is :familiar(thing) and is_around(home, thing)
+  }
+}
+
+pub proof fn a_gift_corrects_only_its_own_part_of_the_sky(
+  life: Life,
+  gift: Subject,
+  subject: Subject,
+) {
+  claim subject == gift or imagine(having_kept(life, gift), subject) == imagine(life, subject)
+}
+
+fn having_kept(take life: Life, gift: Subject) -> Life {
+  life.keep(gift)
+  life
+}
+
+pub proof fn another_home_brings_different_clouds(elder: Life, younger: Life, subject: Subject) {
+  require elder.home() != younger.home() and not younger.keepsakes.has(subject)
+  claim imagine(elder, subject).pieces != imagine(younger, subject).pieces
+}
+
+test "to Waman, fish are llamas with fins, and the sea is a terrace" {
+  fish = imagine(Life {}, :good(:fish)).pieces.map(piece => piece.shape)
+  expect fish == [:familiar(:llama), :familiar(:leaf), :familiar(:leaf), :familiar(:leaf)]
+  expect imagine(Life {}, :place(:sea)).pieces.map(piece => piece.shape) == [:familiar(:terrace)]
+}
