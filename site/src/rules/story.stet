@@ -1,0 +1,176 @@
+// What happens on the pass, from one trumpet to the next.
+import ./bundle { Bundle, Good, Subject }
+import ./calendar { day_ms }
+import ./life { Life }
+import ./reading { Reading }
+
+// Where he stands outside each of the two huts.
+pub const west_post = 240
+pub const east_post = 1440
+
+// How long he takes to lift his eyes from the mountains to the sky.
+pub const look_up_ms = 500
+
+// If nobody has touched a cord by this time in his run, he feels the first one himself.
+const patience_ms = 11_000
+
+// The time that one frame covers.
+pub type Tick = Int where 0 <= it <= 2000
+
+pub type Stage =
+  | announced
+  | carrying
+  | handing_over
+  | traveler_coming(Subject)
+  | gift_given(Subject)
+  | heir_coming
+  | farewell
+  | resting
+
+// `bearer` is the life as it was when this bundle came, before any gift or farewell. `counted` has
+// the cords that have been felt to their ends.
+pub type Story {
+  pub readonly life: Life,
+  pub readonly bearer: Life,
+  pub readonly bundle: Bundle,
+  pub readonly clock_ms: Size,
+  pub readonly stage: Stage = :announced,
+  pub readonly stage_ms: Size = 0,
+  pub readonly reading: Reading? = none,
+  pub readonly counted: List<Good> = [],
+  pub readonly gaze_ms: Int = 0,
+}
+
+// Begins at dawn, with the trumpet for the life's next errand.
+pub fn Story.new(life: Life) -> Story {
+  claim result.life == life
+
+  clock_ms = life.errand % 4 * day_ms + 3000
+  Story { life, bearer: life, bundle: bundle.for_errand(life.errand), clock_ms }
+}
+
+pub fn Story.stage_length_ms(self) -> Int {
+  match @stage {
+    :announced => 3500
+    :carrying => @life.crossing_ms()
+    :handing_over => 3500
+    :traveler_coming(_) | :heir_coming => 7000
+    :gift_given(_) | :farewell => 13_000
+    :resting => 4000
+  }
+}
+
+// Returns the part of `whole` that matches how much of this stage has gone by.
+pub fn Story.share_of(self, whole: u16) -> Int {
+  claim 0 <= result <= whole
+
+  min(@stage_ms, @stage_length_ms()) * whole / @stage_length_ms()
+}
+
+pub fn Story.runner_x(self) -> Int {
+  // He has never been farther than the next hut.
+  claim west_post <= result <= east_post
+
+  covered = match @stage {
+    :announced => 0
+    :carrying => @share_of(east_post - west_post)
+    else => east_post - west_post
+  }
+
+  if @bundle.place.is_west { west_post + covered } else { east_post - covered }
+}
+
+pub fn Story.is_counting(self) -> Bool { @reading is some(reading) and not reading.is_done }
+
+// Starts down a cord, or hurries on to its next knot if he's already counting it.
+pub fn Story.touch(edit self, good: Good) {
+  claim @life == old @life
+  claim if old @stage != :carrying { identical(self, old self) }
+
+  if @stage != :carrying { return }
+  cord = @bundle.cords.first_where(cord => cord.good == good) else return
+  if edit @reading is some(reading) and reading.cord == cord and not reading.is_done {
+    reading.feel_next()
+  } else {
+    @reading = Reading(cord)
+  }
+
+  @note_count()
+}
+
+// Moves his thumb and his eyes. They go on even while the pass is paused.
+pub fn Story.daydream(edit self, ms: Tick) {
+  claim @life == old @life
+
+  if edit @reading is some(reading) { reading.advance(ms) }
+  @gaze_ms = (@gaze_ms + if @reading is none { -ms } else { ms }).clamp(0, look_up_ms)
+  @note_count()
+}
+
+fn Story.note_count(edit self) {
+  if @reading is some(reading) and reading.is_done and not @counted.has(reading.cord.good) {
+    @counted.push(reading.cord.good)
+  }
+}
+
+pub fn Story.advance(edit self, ms: Tick) {
+  // What a traveler has corrected stays corrected for as long as he runs.
+  claim if @life.generation() == old @life.generation() {
+    every subject in old @life.keepsakes { @life.keepsakes.has(subject) }
+  }
+
+  // Nothing but a traveler's gift corrects anything.
+  claim every subject in @life.keepsakes {
+    (old @life.keepsakes).has(subject) or old @stage == :traveler_coming(subject)
+  }
+
+  @clock_ms += ms
+  @stage_ms += ms
+  if @reading is none and @stage_ms >= patience_ms { @touch(@bundle.cords[0].good) }
+
+  // He won't part with a bundle in the middle of a count.
+  if @stage_ms >= @stage_length_ms() and not @is_counting() { @finish_stage() }
+}
+
+fn Story.finish_stage(edit self) {
+  next: Stage = match @stage {
+    :announced => :carrying
+    :carrying => :handing_over
+    :handing_over => @stage_after_handing_over()
+    :traveler_coming(gift) => :gift_given(gift)
+    :heir_coming => :farewell
+    :gift_given(_) | :farewell => :resting
+    :resting => :announced
+  }
+
+  // A gift and the end of its errand come in one step, so that a reload can't fall between them.
+  if next is :gift_given(gift) { @life.keep(gift) }
+  if next is :gift_given(_) | :farewell | :resting and @life.errand == @bearer.errand {
+    @life.finish_errand()
+  }
+
+  if next == :announced { @await_bundle() }
+  @stage = next
+  @stage_ms = 0
+}
+
+fn Story.stage_after_handing_over(self) -> Stage {
+  if @life.is_last_errand() { return :heir_coming }
+  if @life.meets_traveler() and @fitting_gift() is some(gift) { return :traveler_coming(gift) }
+  :resting
+}
+
+// A traveler hears what he's picturing, and puts that right. At 40 he asks about the place itself.
+fn Story.fitting_gift(self) -> Subject? {
+  good = Subject.good((try @reading).cord.good)
+  place = Subject.place(@bundle.place)
+  choices = if @life.age() == 40 { [place, good] } else { [good, place] }
+  choices.first_where(subject => not @life.keepsakes.has(subject))
+}
+
+fn Story.await_bundle(edit self) {
+  @bearer = @life
+  @bundle = bundle.for_errand(@life.errand)
+  @reading = none
+  @counted = []
+}

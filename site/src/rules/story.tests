@@ -1,0 +1,66 @@
+import ./helpers { picturing, play, play_until }
+
+test "he carries one bundle east, and the next one back" {
+  var story = Story(Life {})
+  expect story.runner_x() == west_post
+  play_until(edit story, :handing_over)
+  expect story.runner_x() == east_post
+  play_until(edit story, :carrying)
+  expect story.runner_x() == east_post and story.reading is none and story.counted == []
+  play_until(edit story, :handing_over)
+  expect story.runner_x() == west_post
+}
+
+test "left alone, he counts the first cord himself" {
+  var story = Story(Life {})
+  play_until(edit story, :handing_over)
+  expect story.counted == [:fish]
+}
+
+test "a second touch hurries the count, and touching another cord starts afresh" {
+  var story = Story(Life {})
+  play_until(edit story, :carrying)
+  story.touch(:crab)
+  story.touch(:crab)
+  expect story.reading?.tally() == 100
+  story.touch(:raft)
+  expect story.reading?.tally() == 0 and story.counted == []
+  story.touch(:macaw)
+  expect story.reading?.cord.good == :raft
+}
+
+test "he finishes a count before he hands the bundle over" {
+  var story = Story(Life {})
+  play_until(edit story, :carrying)
+  play(edit story, story.life.crossing_ms() - 200)
+  story.touch(:crab)
+  play(edit story, 3000)
+  expect story.stage == :carrying and story.runner_x() == east_post
+  play_until(edit story, :handing_over)
+  expect story.reading?.tally() == 126
+}
+
+test "a traveler brings what he was picturing" {
+  var story = picturing(Life { errand: 1 }, :macaw)
+  play_until(edit story, :traveler_coming(:good(:macaw)))
+  expect story.life == Life { errand: 1 }
+  play_until(edit story, :gift_given(:good(:macaw)))
+  expect story.life == Life { errand: 2, keepsakes: [:good(:macaw)] }
+  play_until(edit story, :announced)
+  expect story.life.errand == 2
+}
+
+test "if he has that already, the traveler corrects the place" {
+  var story = picturing(Life { errand: 1, keepsakes: [:good(:macaw)] }, :macaw)
+  play_until(edit story, :resting)
+  expect story.life.keepsakes == [:good(:macaw), :place(:forest)]
+}
+
+test "a whole life brings four gifts, and then a younger runner" {
+  var story = Story(Life {})
+  while story.stage != :heir_coming { play(edit story, 100) }
+  expect story.life.age() == 55 and story.runner_x() == west_post
+  expect story.life.keepsakes == [:good(:monkey), :good(:fish), :place(:sea), :good(:lord)]
+  play_until(edit story, :farewell)
+  expect story.life == Life { errand: 14, keepsakes: [:good(:lord)] }
+}
