@@ -33,12 +33,11 @@ table herders_guess(subject: Subject) -> Figure {
   :place(:forest)   => idea("The forest must be grass that no llama ever got round to.", [
     put(:tuft, 0, 0), put(:tuft, 10, 3), put(:staff, 4, 5), put(:staff, 14, 7),
   ])
-  :place(:desert)   => idea("The desert is brown, warm and humped, like the herd lying down.", [
-    put(:llama, 0, 4), put(:llama, 9, 6),
-  ])
+  :place(:desert)   =>
+    idea("The desert is brown, warm and humped, like the herd lying down.", [put(:llama, 3, 4)])
   :place(:cusco)    => idea(
     "Cusco is a hut with another hut on top. He can't think what more anyone could want.",
-    [put(:hut, 0, 6), put(:hut, 7, 0)],
+    [put(:hut, 0, 7), put(:hut, 8, 8), put(:hut, 3, 0)],
   )
   :good(:fish)      => idea(
     "They go about in herds and are good dried, so they're small llamas, with fins.",
@@ -105,7 +104,7 @@ table weavers_guess(subject: Subject) -> Figure {
   )
   :place(:desert)   => idea(
     "The desert creeps when nobody's looking, like the guinea pigs under the bed.",
-    [put(:cavy, 0, 5), put(:cavy, 8, 8)],
+    [put(:cavy, 3, 6)],
   )
   :place(:cusco)    => idea("In Cusco the houses stand as close as the teeth of a comb.", [
     put(:hut, 3, 1),
@@ -182,10 +181,10 @@ table fowlers_guess(subject: Subject) -> Figure {
     [put(:hut, 3, 4), put(:nest, 3, 1)],
   )
   :good(:fish)      => idea("A duck that dived, liked it, and never came up.", [
-    put(:duck, 5, 4, turn: :upended),
+    put(:duck, 5, 2),
     put(:leaf, 1, 3),
     put(:leaf, 1, 8, turn: :upended),
-    put(:leaf, 8, 1),
+    put(:leaf, 8, 10, turn: :upended),
   ])
   :good(:raft)      => idea("A house that swims. It will be paddling hard underneath.", [
     put(:duck, 6, 5), put(:hut, 1, 0),

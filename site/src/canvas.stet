@@ -1,0 +1,10 @@
+// Putting a picture on a canvas.
+import browser
+import ./art/picture { Picture }
+
+pub fn show(canvas: HTMLCanvasElement, picture: Picture) {
+  pen = canvas.get_context("2d") else return
+  image = ImageData(picture.width, picture.height)
+  image.data.update((edit bytes) => picture.write_rgba(edit bytes))
+  pen.put_image_data(image, 0, 0)
+}
