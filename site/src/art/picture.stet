@@ -86,6 +86,16 @@ pub fn Picture.enlarged(self, zoom: Int) -> Picture {
   painted(@width * zoom, @height * zoom, (x, y) => @at(x / zoom, y / zoom))
 }
 
+// Returns the picture with a dark line round it, which adds a pixel on every side.
+pub fn Picture.outlined(self) -> Picture {
+  painted(@width + 2, @height + 2, (x, y) => @at(x - 1, y - 1) else @outline_at(x - 1, y - 1))
+}
+
+fn Picture.outline_at(self, x: Int, y: Int) -> Ink? {
+  neighbor = @at(x - 1, y) else @at(x + 1, y) else @at(x, y - 1) else @at(x, y + 1)
+  neighbor.map(_ => Ink.night)
+}
+
 // Writes four bytes for each pixel that isn't clear, as a canvas wants them.
 pub fn Picture.write_rgba(self, edit bytes: [u8]) {
   for i, pixel in @pixels {

@@ -45,8 +45,8 @@ fn at(x: Int, thing: Thing, lift: Int = 0) -> Sight { Sight { thing, x, lift } }
 const overhead: List<Thing> = [:sun, :moon, :condor]
 
 pub const hillside: List<Sight> = [
-  at(52, :hut), at(70, :hut), at(330, :llama), at(372, :llama), at(560, :farmer), at(590, :hut),
-  at(800, :llama), at(900, :hut), at(40, :terrace), at(560, :terrace), at(880, :terrace),
+  at(42, :hut), at(58, :hut), at(300, :llama), at(336, :llama), at(560, :terrace, lift: -3),
+  at(584, :farmer), at(598, :hut), at(830, :llama), at(856, :hut),
 ]
 
 const on_every_road: List<Sight> = [
