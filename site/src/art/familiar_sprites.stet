@@ -68,18 +68,19 @@ const condor = Picture.parse("""
   """)
 
 const terrace = Picture.parse("""
-  ..g..g..g...........
-  .gggggggggg.........
-  .eeeeeeeeee.........
-  .eekeeekeee.g..g....
-  .kkkkkkkkkkgggggg...
-  gggggggggggggggggg..
-  eeeeeeeeeeeeeeeeee.g
-  eeeekeeeekeeeekeeegg
-  kkkkkkkkkkkkkkkkkkgg
+  ........g...g.......
+  .......ggg.ggg......
+  ........g...g.......
+  ......ggggggggg.....
+  ...g..eeeeeeeee..g..
+  ..ggg.ekkkkkkke.ggg.
+  ...ggggggggggggggg..
+  ...eeeeeeeeeeeeeee..
+  ...ekkkkkkkkkkkkke..
   gggggggggggggggggggg
   eeeeeeeeeeeeeeeeeeee
-  eekeeeekeeeekeeeekee
+  kkkkkkkkkkkkkkkkkkkk
+  gggggggggggggggggggg
   """)
 
 const hut = Picture.parse("""

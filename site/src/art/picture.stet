@@ -1,5 +1,5 @@
 // A grid of pixels, some of which may be clear. Drawing past an edge is allowed, and does nothing.
-import ./ink { Ink, Wash, for_letter }
+import ./ink { Ink, Wash, dither, for_letter }
 
 pub type Picture { pub readonly width: Int, pub readonly height: Int, pixels: List<Ink?> }
 
@@ -84,6 +84,11 @@ pub fn Picture.upended(self) -> Picture {
 
 pub fn Picture.enlarged(self, zoom: Int) -> Picture {
   painted(@width * zoom, @height * zoom, (x, y) => @at(x / zoom, y / zoom))
+}
+
+// Keeps only `sixteenths` of the pixels, which is how things fade.
+pub fn Picture.thinned(self, sixteenths: Int) -> Picture {
+  painted(@width, @height, (x, y) => if dither(x, y, sixteenths) { @at(x, y) } else { none })
 }
 
 // Returns the picture with a dark line round it, which adds a pixel on every side.

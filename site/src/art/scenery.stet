@@ -1,15 +1,21 @@
 // The parts of the pass that don't move, furnished with everything that a runner knows.
+import ../rules/bundle { Subject }
 import ../rules/life { Home }
 import ../rules/sights { hillside, roadside }
 import ./familiar_sprites { familiar_sprite }
 import ./ink { dither, speckle, unwashed }
 import ./lighting { light_on, light_on_grass }
 import ./picture { Picture }
+import ./real_sprites { real_sprite }
 import ./sky
 import ./terrain { hill_top, masonry_ink, road_top }
 
 const hut_centers = [166, 1530]
 const cairn_x = 850
+
+// His keepsakes stand on a low wall beside his own hut, which ends here.
+const wall_end = 136
+const wall_height = 10
 
 // Painting this takes a while, so it's done once and kept.
 pub type Scenery { pub readonly sky: Picture, peaks: Picture, hills: Picture, road: Picture }
@@ -17,13 +23,14 @@ pub type Scenery { pub readonly sky: Picture, peaks: Picture, hills: Picture, ro
 pub fn Scenery.new() -> Scenery {
   var hills = terrain.paint_hills(), road = terrain.paint_road()
   for sight in hillside {
-    sprite = familiar_sprite(sight.thing)
-    ground = hill_top(sight.x + sprite.width / 2) + 1
+    sprite = familiar_sprite(sight.thing).outlined()
+    ground = hill_top(sight.x + sprite.width / 2) + 3
     hills.paste(sprite, sight.x, ground - sight.lift - sprite.height, unwashed)
   }
 
   for x in hut_centers { paint_hut(edit road, x) }
   paint_cairn(edit road)
+  paint_wall(edit road)
   Scenery { sky: sky.paint_bands(), peaks: terrain.paint_peaks(), hills, road }
 }
 
@@ -52,6 +59,14 @@ fn paint_thatch(edit road: Picture, center: Int, top: Int) {
         top + down,
         if is_edge { :night } else if is_straw_end or is_shaded { :earth } else { :maize },
       )
+    }
+  }
+}
+
+fn paint_wall(edit road: Picture) {
+  for x in 22..wall_end {
+    for y in 0..wall_height {
+      road.dot(x, road_top(x) - wall_height + y, masonry_ink(x, y))
     }
   }
 }
@@ -92,5 +107,13 @@ pub fn draw_roadside(edit frame: Picture, home: Home, camera: Int, clock_ms: Siz
     sprite = familiar_sprite(sight.thing).outlined()
     top = road_top(sight.x + sprite.width / 2) - sight.lift - sprite.height + 1
     frame.paste(if has_turned { sprite.mirrored() } else { sprite }, sight.x - camera, top, wash)
+  }
+}
+
+pub fn draw_keepsakes(edit frame: Picture, keepsakes: [Subject], camera: Int) {
+  for index, subject in keepsakes {
+    sprite = real_sprite(subject).outlined()
+    x = wall_end - 12 - 22 * index - sprite.width / 2
+    frame.paste(sprite, x - camera, road_top(x) - wall_height - sprite.height + 1, unwashed)
   }
 }

@@ -1,6 +1,7 @@
 // The sky when nobody is imagining anything in it, and the weather that falls from it.
 import math { pi }
 import ../rules/calendar { day_ms, lighting_at, season_at }
+import ../rules/sights { Thing }
 import ./familiar_sprites { familiar_sprite }
 import ./ink { Ink, dither, speckle, unwashed }
 import ./lighting { light_on }
@@ -22,7 +23,7 @@ pub fn paint_bands() -> Picture {
   bands
 }
 
-pub fn draw_sun_and_stars(edit frame: Picture, clock_ms: Size) {
+pub fn draw_stars(edit frame: Picture, clock_ms: Size) {
   time = clock_ms % day_ms
   stars = max(time - 46_000, 5000 - time).clamp(0, 5000) / 40
   for star in 0..stars {
@@ -33,52 +34,47 @@ pub fn draw_sun_and_stars(edit frame: Picture, clock_ms: Size) {
       if is_bright { :maize } else { :sky },
     )
   }
-
-  if lighting_at(clock_ms).nearest() == :overcast { return }
-  if time < sunset_ms {
-    draw_on_arc(edit frame, familiar_sprite(:sun), F64(time) / F64(sunset_ms))
-  } else {
-    draw_on_arc(edit frame, familiar_sprite(:moon), F64(time - sunset_ms) / F64(day_ms - sunset_ms))
-  }
 }
 
-fn draw_on_arc(edit frame: Picture, sprite: Picture, share: F64) {
-  x = 230.0 + 170.0 * (share * pi).cos()
-  y = 175.0 - 160.0 * (share * pi).sin().abs().sqrt()
-  frame.paste(
-    sprite.enlarged(2),
-    x.to_int_clamped(0, pass_width),
-    y.to_int_clamped(0, pass_height),
-    unwashed,
-  )
-}
+// Draws all that could be mistaken for part of a count. It fades out as `sixteenths` falls to 0.
+pub fn draw_passers_by(edit frame: Picture, clock_ms: Size, sixteenths: Int) {
+  if sixteenths == 0 { return }
+  time = clock_ms % day_ms
+  light = lighting_at(clock_ms).nearest()
+  if light != :overcast { draw_sun_or_moon(edit frame, time, sixteenths) }
 
-// The ordinary clouds and the condor are raised by `lift` pixels, which takes them out of sight.
-pub fn draw_passers_by(edit frame: Picture, clock_ms: Size, lift: Int) {
   wash = light_on(:weather, clock_ms)
   for index in 0..5 {
     x = (index * 137 + clock_ms / (210 + 40 * index)) % (pass_width + 110) - 110
-    frame.paste(cumulus(index), x, 6 + index * 37 % 80 - lift, wash)
+    frame.paste(cumulus(index).thinned(sixteenths), x, 6 + index * 37 % 80, wash)
   }
 
-  if lighting_at(clock_ms).nearest() != :night {
-    glide = clock_ms % day_ms / 70
-    frame.paste(
-      familiar_sprite(:condor),
-      glide - 120,
-      40 + (glide - 350).pow(2) / 2500 - lift,
-      wash,
-    )
+  if light != :night {
+    glide = time / 70
+    condor = familiar_sprite(:condor).outlined().thinned(sixteenths)
+    frame.paste(condor, glide - 120, 40 + (glide - 350).pow(2) / 2500, unwashed)
   }
 }
 
+fn draw_sun_or_moon(edit frame: Picture, time: Int, sixteenths: Int) {
+  (thing, share) = if time < sunset_ms {
+    (Thing.sun, F64(time) / F64(sunset_ms))
+  } else {
+    (Thing.moon, F64(time - sunset_ms) / F64(day_ms - sunset_ms))
+  }
+
+  x = (230.0 + 170.0 * (share * pi).cos()).to_int_clamped(0, pass_width)
+  y = (175.0 - 160.0 * (share * pi).sin()).to_int_clamped(0, pass_height)
+  frame.paste(familiar_sprite(thing).enlarged(2).thinned(sixteenths), x, y, unwashed)
+}
+
 fn cumulus(index: Int) -> Picture {
-  var cloud = Picture(110, 24)
+  var cloud = Picture(110, 28)
   lumps = 5 + index % 3 * 2
   for layer, ink in [Ink.sky, Ink.wool] {
     for lump in 0..lumps {
-      radius = 4 + 2 * min(lump, lumps - 1 - lump) + speckle(lump, index, 4)
-      cloud.disc(12 + lump * 10 - layer, 25 - radius / 2 - 2 * layer, radius - layer, ink)
+      radius = 6 + 2 * min(lump, lumps - 1 - lump) + speckle(lump, index, 4)
+      cloud.disc(12 + lump * 10 - layer, 29 - radius / 2 - 2 * layer, radius - layer, ink)
     }
   }
 

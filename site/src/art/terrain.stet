@@ -83,7 +83,7 @@ fn hill_ink(x: Int, y: Int) -> Ink {
   if depth > 3 and (from_crest + 12).abs() < half_width { return terrace_ink(x, level) }
 
   shade = min(from_crest, 140 - from_crest) / 14
-  if depth > 0 and dither(x, y, shade) { :slate } else { :moss }
+  if depth == 0 or dither(x, y, shade) { :slate } else { :moss }
 }
 
 fn terrace_ink(x: Int, level: Int) -> Ink {

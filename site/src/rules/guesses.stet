@@ -28,7 +28,7 @@ pub fn guess(home: Home, subject: Subject) -> Figure {
 table herders_guess(subject: Subject) -> Figure {
   :place(:sea)      => idea(
     "The sea is wide, lies in rows and feeds everyone. So it's a potato terrace that moves.",
-    [put(:terrace, 0, 3)],
+    [put(:terrace, 0, 1)],
   )
   :place(:forest)   => idea("The forest must be grass that no llama ever got round to.", [
     put(:tuft, 0, 0), put(:tuft, 10, 3), put(:staff, 4, 5), put(:staff, 14, 7),
@@ -41,7 +41,12 @@ table herders_guess(subject: Subject) -> Figure {
   )
   :good(:fish)      => idea(
     "They go about in herds and are good dried, so they're small llamas, with fins.",
-    [put(:llama, 6, 1), put(:leaf, 2, 3), put(:leaf, 2, 8, turn: :upended), put(:leaf, 8, 3)],
+    [
+      put(:llama, 6, 1),
+      put(:leaf, 1, 3),
+      put(:leaf, 1, 8, turn: :upended),
+      put(:leaf, 9, 9, turn: :upended),
+    ],
   )
   :good(:raft)      => idea(
     "It carries a man over the wet, as a sandal does. He hangs up his cloak to dry on the way.",

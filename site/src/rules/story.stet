@@ -60,6 +60,8 @@ pub fn Story.stage_length_ms(self) -> Int {
   }
 }
 
+pub fn Story.ms_left(self) -> Int { max(@stage_length_ms() - @stage_ms, 0) }
+
 // Returns the part of `whole` that matches how much of this stage has gone by.
 pub fn Story.share_of(self, whole: u16) -> Int {
   claim 0 <= result <= whole
