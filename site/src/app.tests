@@ -1,9 +1,48 @@
-import test_tabs { TestColor, css, open_tab, wait }
+import test_tabs { BrowserTab, TestColor, css, open_blank_tab, wait }
 
 with test_tabs
 
-test "the page opens on a dawn sky" {
-  tab = open_tab("/")
-  wait(100ms)
-  expect tab.color_at(css("#pass"), 1.0, 1.0) == TestColor { r: 0x3f, g: 0x4c, b: 0x82, a: 255 }
+const wool = TestColor { r: 0xf8, g: 0xf0, b: 0xdc, a: 255 }
+
+// At this size, each pixel of a canvas is two of the screen's.
+fn blank_tab() -> BrowserTab {
+  tab = open_blank_tab()
+  tab.resize(1280, 800)
+  tab.set_frame_rate(4)
+  tab
+}
+
+fn tab_with_first_bundle() -> BrowserTab {
+  tab = blank_tab()
+  tab.visit("/")
+  wait(4s)
+  tab
+}
+
+// Looks at the middle of each of the forty patches of sky that a herd can have.
+fn clouds_in_herd(tab: BrowserTab) -> Int {
+  List.filled_by(40, index => (33 + index % 10 * 46, 19 + index / 10 * 34)).count(((x, y)) => {
+    [-3, 4].any(aside => tab.color_at(css("#pass"), F64(2 * (x + aside)), F64(2 * y)) == wool)
+  })
+}
+
+test "touching the fish cord gathers ten clouds for each knot, until there are forty" {
+  set_time_limit(120s)
+  tab = tab_with_first_bundle()
+  tab.click("Feel the cord of fish")
+  wait(1s)
+  expect clouds_in_herd(tab) == 10
+  wait(5s)
+  expect clouds_in_herd(tab) == 40
+}
+
+test "each button lies over its own cord" {
+  tab = tab_with_first_bundle()
+  panel = tab.bounding_box(css("#close-up"))
+  reds = ["fish", "rafts", "crabs"].map(name => {
+    button = tab.bounding_box("Feel the cord of {name}")
+    tab.color_at(css("#close-up"), button.x + button.width / 2.0 - panel.x, 44.0).r
+  })
+
+  expect reds == [0xe8, 0xc9, 0x6c]
 }

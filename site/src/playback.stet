@@ -1,4 +1,5 @@
 // The page's state: the story, and how fast it's going.
+import ./rules/bundle { Good }
 import ./rules/life { Life }
 import ./rules/story { Story }
 
@@ -17,3 +18,5 @@ task keep_time {
     @story.daydream(ms)
   }
 }
+
+pub fn touch(good: Good) { @story.touch(good) }

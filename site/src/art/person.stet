@@ -1,5 +1,5 @@
 // One person, facing right: a drawn head and tunic, on limbs that are posed.
-import ./ink { Ink, Wash, unwashed }
+import ./ink { Ink, unwashed }
 import ./picture { Picture }
 
 // A full `stride` is 10. `stoop` is how many pixels the head has sunk forward.
@@ -62,14 +62,13 @@ const strides = [
 // `step` counts the frames of his stride, and is none when he's standing.
 pub fn Person.posed(self, step: Int?, holding: Holding) -> Picture {
   var body = Picture(30, 35)
-  colors = Wash("k{Char(@hair.letter)}bwy{Char(@tunic.letter)}eg")
   bounce = if step is some(frame) and frame % 3 == 0 { -1 } else { 0 }
   lean = @stoop + if step is none { 0 } else { 1 }
   (head_x, head_y) = (11 + lean, 10 + bounce + @stoop)
   for side in 0..2 { @draw_leg(edit body, step, side) }
 
-  body.paste(tunic, 11, 17 + bounce, colors)
-  body.paste(head, head_x, head_y, colors)
+  body.paste(tunic.recolored(:berry, @tunic), 11, 17 + bounce, unwashed)
+  body.paste(head.recolored(:slate, @hair), head_x, head_y, unwashed)
   if @has_plume { body.paste(plume, head_x, head_y - plume.height, unwashed) }
   draw_arm(edit body, 18 + bounce, step, holding)
   if holding == :trumpet { body.paste(shell, head_x + 7, head_y + 2, unwashed) }

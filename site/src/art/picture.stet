@@ -1,5 +1,5 @@
 // A grid of pixels, some of which may be clear. Drawing past an edge is allowed, and does nothing.
-import ./ink { Ink, Wash, dither, for_letter }
+import ./ink { Ink, Wash, dither, for_letter, unwashed }
 
 pub type Picture { pub readonly width: Int, pub readonly height: Int, pixels: List<Ink?> }
 
@@ -66,6 +66,10 @@ pub fn Picture.paste(edit self, other: Picture, left: Int, top: Int, wash: Wash)
   }
 }
 
+pub fn Picture.paste_centered(edit self, other: Picture, x: Int, y: Int) {
+  @paste(other, x - other.width / 2, y - other.height / 2, unwashed)
+}
+
 fn painted(width: Int, height: Int, ink_at: fn(Int, Int) -> Ink?) -> Picture {
   Picture {
     width,
@@ -84,6 +88,10 @@ pub fn Picture.upended(self) -> Picture {
 
 pub fn Picture.enlarged(self, zoom: Int) -> Picture {
   painted(@width * zoom, @height * zoom, (x, y) => @at(x / zoom, y / zoom))
+}
+
+pub fn Picture.recolored(self, from: Ink, to: Ink) -> Picture {
+  painted(@width, @height, (x, y) => if @at(x, y) == from { to } else { @at(x, y) })
 }
 
 // Keeps only `sixteenths` of the pixels, which is how things fade.

@@ -1,5 +1,3 @@
-import ./ink { unwashed }
-
 test "pasting keeps what's behind clear pixels, and stops at the edges" {
   var picture = Picture.parse("kkk\nkkk")
   picture.paste(Picture.parse("rrr\n.wr\ny.r"), 1, -1, unwashed)

@@ -1,0 +1,153 @@
+// The bundle as he holds it: three cords that hang from a fourth, and his thumb on one of them.
+import ../rules/bundle { Cord }
+import ../rules/knots { Knot, tie }
+import ../rules/reading { Reading, slide_ms }
+import ../rules/story { Story }
+import ./digits { numeral }
+import ./ink { Ink, unwashed }
+import ./picture { Picture }
+
+const cord_top = 22
+const cord_end = 222
+
+// The buttons in style.css lie over these.
+const cord_xs = [34, 69, 104]
+const cord_inks = [Ink.maize, Ink.berry, Ink.sky]
+
+// Gives where the first knot of a kind is tied, and how far apart the rest are.
+table zone_of(knot: Knot) -> (Int, Int) {
+  :hundred => (46, 10)
+  :ten     => (70, 10)
+  :one     => (171, 5)
+}
+
+// The wool in these takes the cord's color.
+const single_knot = Picture.parse("""
+  ..wwwww..
+  .wwwwkww.
+  wwwwkwwww
+  wwwkwwwww
+  wwkwwwwww
+  .wwwwwww.
+  ..wwwww..
+  """)
+
+const one_turn = Picture.parse("""
+  ..wwwwww.
+  wwwwwwwww
+  wwwwwwwww
+  .wwwwww..
+  """)
+
+// A long knot can't have just one turn, so a lone one is tied as a figure of eight.
+const figure_of_eight = Picture.parse("""
+  ..wwwww..
+  .wwkkkww.
+  .wwkkkww.
+  ..wwkww..
+  ...www...
+  ..wwkww..
+  .wwkkkww.
+  .wwkkkww.
+  ..wwwww..
+  """)
+
+const hand = Picture.parse("""
+  ....eeeeeeee........
+  ..eeeeeeeeeeee......
+  .eeeeeeeeeeeeeee....
+  .eeee....eeeeeeee...
+  .........eeeeeeeee..
+  .yyeeeeeeeeeeeeeeee.
+  eyyeeeeeeeeeeeeeeee.
+  .eeeeeeeeeeeeeeeeeee
+  .....eeeeeeeeeeeeeee
+  ......eeeeeeeeeeeeee
+  ........eeeeeeeeeeee
+  ..........eeeeeeeeee
+  ..........rrrrrrrrrr
+  ..........ywywywywyw
+  ..........rrrrrrrrrr
+  """)
+
+// Returns how far down the cord each knot is tied.
+fn heights_of(knots: [Knot]) -> List<Int> {
+  List.filled_by(knots.size, index => {
+    (first, spacing) = zone_of(knots[index])
+    first + spacing * knots[..index].count(earlier => earlier == knots[index])
+  })
+}
+
+// A cord swings as he runs, and more toward its end.
+fn sway(story: Story, index: Int, y: Int) -> Int {
+  phase = F64(story.clock_ms) / 330.0 - F64(y) / 70.0 + F64(index)
+  (phase.sin() * F64(y - cord_top) / 90.0).round().to_int_clamped(-2, 2)
+}
+
+pub fn draw_khipu(edit frame: Picture, story: Story) {
+  for knot in Knot.all {
+    top = zone_of(knot).0 - 12
+    for x in 4..frame.width - 3 by 3 { frame.dot(x, top, :slate) }
+    frame.paste(numeral(knot.worth, :sky), 4, top + 4, unwashed)
+  }
+
+  for x in 0..frame.width {
+    for y in 0..5 {
+      frame.dot(x, cord_top - 3 + y, if (x + y) % 6 < 4 { :wool } else { :earth })
+    }
+  }
+
+  for index, cord in reverse story.bundle.cords { draw_cord(edit frame, story, index, cord) }
+}
+
+fn draw_cord(edit frame: Picture, story: Story, index: Int, cord: Cord) {
+  (x, ink) = (cord_xs[index], cord_inks[index])
+  for y in cord_top..cord_end {
+    for strand in -1..=1 {
+      frame.dot(
+        x + sway(story, index, y) + strand,
+        y,
+        if (y + strand) % 4 == 0 { :earth } else { ink },
+      )
+    }
+  }
+
+  frame.box(x - 3, cord_top - 4, 7, 8, ink)
+  reading = if story.reading?.cord == cord { story.reading } else { none }
+  knots = tie(cord.count)
+  for number, y in heights_of(knots) {
+    knot =
+      knot_sprite(knots[number], cord, if number < (reading?.felt else 0) { :wool } else { ink })
+    frame.paste_centered(knot, x + sway(story, index, y), y)
+  }
+
+  if reading is some(current) {
+    y = thumb_height(current)
+    if not current.is_done {
+      frame.paste(hand.outlined(), x + sway(story, index, y) - 2, y - 5, unwashed)
+    }
+
+    frame.paste_centered(numeral(current.tally(), :wool).enlarged(2), x, cord_end + 13)
+  } else if story.counted.has(cord.good) {
+    frame.paste_centered(numeral(cord.count, ink).enlarged(2), x, cord_end + 13)
+  }
+}
+
+fn knot_sprite(knot: Knot, cord: Cord, ink: Ink) -> Picture {
+  shape = if knot != :one {
+    single_knot
+  } else if cord.count % 10 == 1 {
+    figure_of_eight
+  } else {
+    one_turn
+  }
+
+  shape.recolored(:wool, ink).outlined()
+}
+
+// His thumb rests on each knot for half of its time, and then slides to the next.
+fn thumb_height(reading: Reading) -> Int {
+  stops: List<Int> = [cord_top + 8] + heights_of(reading.knots) + [cord_end - 4]
+  (from, to) = (stops[reading.felt], stops[reading.felt + 1])
+  from + (to - from) * max(2 * reading.idle_ms - slide_ms, 0) / slide_ms
+}

@@ -1,0 +1,36 @@
+import ../rules/life { Life }
+import ./helpers { count_patches }
+
+// Counts the bumps between two heights from the pixels alone. A knot is wider than the cord.
+fn bumps(frame: Picture, top: Int, bottom: Int) -> Int {
+  count_patches(1, bottom - top, (_, y) => {
+    inked = List.filled_by(frame.width, x => x).filter(x => frame.at(x, top + y) == :maize)
+    inked.size > 3
+  })
+}
+
+test "every count can be read back from the drawing of its cord" {
+  for count in 1..=140 {
+    var frame = Picture(50, 270)
+    draw_cord(edit frame, Story(Life {}), 0, Cord { good: :fish, count })
+    expect bumps(frame, 34, 58) == count / 100
+    expect bumps(frame, 58, 159) == count / 10 % 10
+
+    // Only a figure of eight has holes in it, one in each of its two loops.
+    holes = count_patches(1, 60, (_, y) => any x in 2..48 {
+      frame.at(x, 160 + y) == :night
+        and frame.at(x - 2, 160 + y) == :maize
+        and frame.at(x + 2, 160 + y) == :maize
+    })
+
+    expect (bumps(frame, 159, 222), holes) == if count % 10 == 1 { (2, 2) } else { (count % 10, 0) }
+  }
+}
+
+test "his thumb stops on the knot that he has just counted" {
+  var reading = Reading(Cord { good: :fish, count: 122 })
+  for height in [46, 70, 80, 171, 176] {
+    reading.feel_next()
+    expect thumb_height(reading) == height
+  }
+}

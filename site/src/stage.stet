@@ -1,0 +1,67 @@
+// The two canvases, and the buttons that lie over the cords.
+import browser
+import ./art/close_up { draw_close_up }
+import ./art/pass { draw_pass }
+import ./art/scenery { Scenery }
+import ./canvas
+import ./playback
+
+fn animate_pass(element: HTMLCanvasElement) {
+  scenery = Scenery()
+  loop {
+    shown = playback.story
+    canvas.show(element, draw_pass(scenery, shown))
+    await until playback.story != shown
+  }
+}
+
+fn animate_close_up(element: HTMLCanvasElement) {
+  loop {
+    shown = playback.story
+    canvas.show(element, draw_close_up(shown))
+    await until playback.story != shown
+  }
+}
+
+pub view Stage() {
+  <div class="stage">
+    <canvas
+      id="pass"
+      width="480"
+      height="270"
+      role="img"
+      aria-label="The mountain pass, and the clouds above it"
+      on.mount={await animate_pass(element)}
+    ></canvas>
+    <div class="close-up">
+      <canvas
+        id="close-up"
+        width="128"
+        height="270"
+        role="img"
+        aria-label="A close view of what he has at hand"
+        on.mount={await animate_close_up(element)}
+      ></canvas>
+      <Cords/>
+    </div>
+  </div>
+}
+
+// The buttons stay between bundles, so that a keyboard doesn't lose its place.
+view Cords() {
+  live is_carrying = playback.story.stage == :carrying
+
+  <div class="cords" class.untouched={@is_carrying and playback.story.reading is none}>
+    for index, cord in playback.story.bundle.cords key index {
+      <button
+        aria-label={
+          if @is_carrying { "Feel the cord of {cord.good.plural}" } else { "No cord to feel" }
+        }
+        aria-disabled={not @is_carrying}
+        on.click={playback.touch(cord.good)}
+      >
+        if @is_carrying { <span>{cord.good.plural}</span> }
+      </button>
+    }
+  </div>
+}
