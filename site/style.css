@@ -13,6 +13,7 @@
   --font-sans: "Iowan Old Style", "Palatino Linotype", Palatino, Georgia, serif;
   --font-heading: var(--font-sans);
   color-scheme: dark;
+  background: var(--night);
 }
 
 body, dialog { background: var(--night); color: var(--wool); font-size: 1.125rem; line-height: 1.35 }
@@ -52,3 +53,15 @@ h1 { color: var(--maize); font-size: 1.5rem; font-weight: 400 }
   .untouched span { animation: beckon 1.2s steps(2, jump-none) infinite }
 }
 @keyframes beckon { to { color: var(--maize); translate: 0 -4px } }
+
+.dateline, .aside, .ingredients { color: var(--sky) }
+.dateline { flex: 1 }
+.news { padding: .35rem .75rem; background: var(--slate); outline: 2px solid var(--slate) }
+
+/* The height is set, so that what's below doesn't jump as the words change. */
+.thoughts { display: grid; grid-template-columns: 1fr 1fr; align-content: start; gap: 1rem 2.5rem; min-height: 8rem; padding: .6rem .75rem }
+.thoughts section { display: flex; flex-wrap: wrap; align-content: start; align-items: center; gap: .15rem 1.25rem }
+.thoughts section p { width: 100% }
+h2 { color: var(--maize); font-size: 1.6rem; font-weight: 400 }
+.ingredients { display: flex; flex-wrap: wrap; gap: 0 1rem; padding: 0; font-size: .95rem }
+.ingredients li { display: flex; align-items: center; gap: .4rem; margin: 0 }

@@ -32,8 +32,14 @@ test "touching the fish cord gathers ten clouds for each knot, until there are f
   tab.click("Feel the cord of fish")
   wait(1s)
   expect clouds_in_herd(tab) == 10
+  expect tab.texts(css("#count h2")) == ["10…"]
   wait(5s)
   expect clouds_in_herd(tab) == 40
+  expect tab.texts(css(".thoughts h2")) == ["40 fish", "from the sea"]
+  expect tab.texts(css("#count li")) == ["a llama", "a potato leaf"]
+  expect tab.has_text(css("#count"), "small llamas, with fins")
+  expect tab.has_text(css("#place"), "a potato terrace that moves")
+  expect tab.texts(css(".news")) == ["There are two more cords to feel."]
 }
 
 test "each button lies over its own cord" {
@@ -45,4 +51,25 @@ test "each button lies over its own cord" {
   })
 
   expect reds == [0xe8, 0xc9, 0x6c]
+}
+
+test "touching a cord again hurries him, and touching another drops the count" {
+  tab = tab_with_first_bundle()
+  for _ in 0..5 { tab.click("Feel the cord of crabs") }
+  expect tab.texts(css("#count h2")) == ["100 + 10 + 10 + 1…"]
+  tab.press_in("Feel the cord of rafts", "enter")
+  wait(4s)
+  expect tab.texts(css("#count h2")) == ["3 rafts"]
+  expect tab.texts(css(".news")) == ["There are two more cords to feel."]
+}
+
+test "a trumpet comes first, and there's no cord to feel until the bundle arrives" {
+  tab = blank_tab()
+  tab.visit("/")
+  expect tab.texts(css(".dateline")) == ["Waman, aged 16. Dawn at sowing time."]
+  expect tab.is_visible("A shell trumpet! Someone is bringing word from the sea.")
+  tab.fire_event(css(".cords button:first-child"), "click")
+  wait(4s)
+  expect tab.count(css("#count")) == 0
+  expect tab.texts(css(".cords span")) == ["fish", "rafts", "crabs"]
 }

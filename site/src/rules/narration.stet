@@ -1,0 +1,74 @@
+// The words that go with the pictures.
+import ./bundle { Cord, Subject }
+import ./calendar { lighting_at, season_at }
+import ./imagination { imagine }
+import ./keepsakes { keepsake_for }
+import ./reading { Reading }
+import ./sights { Shape }
+import ./story { Story }
+
+pub fn dateline(story: Story) -> Text {
+  light = lighting_at(story.clock_ms).nearest()
+  "{story.life.name()}, aged {story.life.age()}. {light.title} {season_at(story.clock_ms).title}."
+}
+
+pub fn news(story: Story) -> Text {
+  name = story.bearer.name()
+  match story.stage {
+    :announced => "A shell trumpet! Someone is bringing word from {story.bundle.place.title}."
+    :carrying => invitation(story)
+    :handing_over =>
+      "The bundle goes on without him. {name} has never been farther than the next hut."
+    :traveler_coming(_) => "Someone is coming over the pass, and for once isn't running."
+    :gift_given(gift) => {
+      keepsake = keepsake_for(gift)
+      "{keepsake.giver} hears what he pictures, and leaves him {keepsake.object}."
+    }
+    :heir_coming => "The pass has grown longer every year. That was {name}'s last bundle."
+    :farewell => "{name} walks down to the village. {story.life.name()}, a {story.life.home().name}'s son, looks up at the same clouds."
+    :resting => "He gets his breath back by the fire. The seasons go by."
+  }
+}
+
+fn invitation(story: Story) -> Text {
+  if story.is_counting() {
+    return "His thumb goes down the cord. Touch it again to hurry him."
+  }
+
+  match story.bundle.cords.size - story.counted.size {
+    0 => "He has the whole message by heart. Touch a cord to picture it again."
+    1 => "There's one more cord to feel."
+    2 => "There are two more cords to feel."
+    else =>
+      "He runs with a bundle from {story.bundle.place.title}. Touch a cord to count it with him."
+  }
+}
+
+// Gives the sum so far while he's counting, and then what it was a count of.
+pub fn headline(reading: Reading) -> Text {
+  if reading.is_done { return quantity(reading.cord) }
+  worths = reading.knots[..reading.felt].map(knot => "{knot.worth}")
+  "{worths.join(" + ")}…"
+}
+
+fn quantity(cord: Cord) -> Text { cord.count.with_noun(cord.good.singular, cord.good.plural) }
+
+// Returns each shape that goes into his picture of a subject, once.
+pub fn ingredients(story: Story, subject: Subject) -> List<Shape> {
+  var shapes = List<Shape>()
+  for piece in imagine(story.life, subject).pieces {
+    if not shapes.has(piece.shape) { shapes.push(piece.shape) }
+  }
+
+  shapes
+}
+
+pub fn title_of(shape: Shape) -> Text {
+  match shape {
+    :familiar(thing) => thing.title
+    :real(subject) => keepsake_for(subject).object
+  }
+}
+
+expect quantity(Cord { good: :chili, count: 1 }) == "1 chili"
+expect quantity(Cord { good: :chili, count: 102 }) == "102 chilies"
