@@ -65,3 +65,8 @@ h1 { color: var(--maize); font-size: 1.5rem; font-weight: 400 }
 h2 { color: var(--maize); font-size: 1.6rem; font-weight: 400 }
 .ingredients { display: flex; flex-wrap: wrap; gap: 0 1rem; padding: 0; font-size: .95rem }
 .ingredients li { display: flex; align-items: center; gap: .4rem; margin: 0 }
+
+.controls { display: flex; flex-wrap: wrap; gap: .5rem }
+.controls button { min-height: 2rem; padding: 0 .75rem; border: 2px solid var(--slate); background: none; box-shadow: none; color: var(--wool); font-size: 1rem }
+.controls button:hover { border-color: var(--sky) }
+.controls button[aria-pressed=true] { border-color: var(--maize); background: var(--maize); color: var(--night) }

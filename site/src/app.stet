@@ -8,8 +8,20 @@ view Page() {
     <header>
       <h1>"What the Cords Carry"</h1>
       <p class="dateline">{narration.dateline(playback.story)}</p>
+      <Controls/>
     </header>
     <Stage/>
     <Captions/>
   </main>
+}
+
+view Controls() {
+  <div class="controls">
+    <button aria-pressed={playback.pace == :paused} on.click={playback.toggle(:paused)}>
+      "Pause"
+    </button>
+    <button aria-pressed={playback.pace == :hurried} on.click={playback.toggle(:hurried)}>
+      "Hurry to the next visitor"
+    </button>
+  </div>
 }

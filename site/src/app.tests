@@ -1,7 +1,8 @@
-import test_tabs { BrowserTab, TestColor, css, open_blank_tab, wait }
+import test_tabs { BrowserTab, TestColor, becomes_true, css, open_blank_tab, wait }
 
 with test_tabs
 
+const hurry = "Hurry to the next visitor"
 const wool = TestColor { r: 0xf8, g: 0xf0, b: 0xdc, a: 255 }
 
 // At this size, each pixel of a canvas is two of the screen's.
@@ -72,4 +73,39 @@ test "a trumpet comes first, and there's no cord to feel until the bundle arrive
   wait(4s)
   expect tab.count(css("#count")) == 0
   expect tab.texts(css(".cords span")) == ["fish", "rafts", "crabs"]
+}
+
+test "while the pass is paused he keeps the bundle, and its cords can still be counted" {
+  tab = tab_with_first_bundle()
+  tab.click("Pause")
+  tab.click("Feel the cord of crabs")
+  wait(60s)
+  expect tab.texts(css("#count h2")) == ["126 crabs"]
+  expect tab.texts(css(".dateline")) == ["Waman, aged 16. Dawn at sowing time."]
+  tab.click("Pause")
+  wait(8s)
+  expect tab.texts(css(".dateline")) == ["Waman, aged 16. Day at sowing time."]
+}
+
+test "someone who asks for less motion gets a still pass, with a bundle to feel" {
+  tab = blank_tab()
+  tab.set_reduced_motion(true)
+  tab.visit("/")
+  expect tab.attribute("Pause", "aria-pressed") == "true"
+  tab.click("Feel the cord of rafts")
+  wait(4s)
+  expect tab.texts(css("#count h2")) == ["3 rafts"]
+}
+
+test "hurrying stops at a touch, or when a visitor comes" {
+  set_time_limit(120s)
+  tab = tab_with_first_bundle()
+  tab.click(hurry)
+  expect tab.attribute(hurry, "aria-pressed") == "true"
+  tab.click("Feel the cord of rafts")
+  expect tab.attribute(hurry, "aria-pressed") == "false"
+  tab.click(hurry)
+  expect becomes_true(20s, () => tab.has_text(css(".news"), "for once isn't running"))
+  expect tab.attribute(hurry, "aria-pressed") == "false"
+  expect tab.texts(css(".dateline")) == ["Waman, aged 19. Day in the rains."]
 }

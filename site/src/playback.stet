@@ -3,20 +3,60 @@ import ./rules/bundle { Good }
 import ./rules/life { Life }
 import ./rules/story { Story }
 
+// Thirty pictures a second are plenty for pixels, and spare a battery.
+const shortest_frame_ms = 28
+
 // A hidden tab gets no frames, and the story waits for it rather than leaping ahead.
 const longest_frame_ms = 250
 
+// His thumb still moves while the pass is paused, so that a cord can be counted at leisure.
+pub table Pace | pass_speed: Int | thumb_speed: Int {
+  paused       | 0               | 1
+  steady       | 1               | 1
+  hurried      | 8               | 8
+}
+
 pub var story = Story(Life {})
 
+pub var pace = if Window.matches_media("(prefers-reduced-motion: reduce)") {
+  Pace.paused
+} else {
+  Pace.steady
+}
+
 task keep_time {
+  if @pace == :paused { skip_to_bundle() }
+
   var last_frame = (await Window.next_frame()).floor()
   loop {
     now = (await Window.next_frame()).floor()
     ms = (now - last_frame).to_int_clamped(0, longest_frame_ms)
+    if ms < shortest_frame_ms { continue }
     last_frame = now
-    @story.advance(ms)
-    @story.daydream(ms)
+    play(ms)
   }
 }
 
-pub fn touch(good: Good) { @story.touch(good) }
+// A page that opens paused should still have cords to touch.
+fn skip_to_bundle() {
+  while @story.stage == :announced { @story.advance(longest_frame_ms) }
+}
+
+fn play(ms: Int) {
+  earlier = @story
+  @story.advance(ms * @pace.pass_speed)
+  @story.daydream(ms * @pace.thumb_speed)
+
+  has_visitor = @story.stage is :traveler_coming(_) | :heir_coming
+  if @pace == :hurried and has_visitor and @story.stage != earlier.stage { @pace = :steady }
+}
+
+pub fn touch(good: Good) {
+  if @story.stage != :carrying { return }
+  @story.touch(good)
+  if @pace == :hurried { @pace = :steady }
+}
+
+pub fn toggle(chosen: Pace) {
+  @pace = if @pace == chosen { :steady } else { chosen }
+}

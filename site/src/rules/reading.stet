@@ -5,6 +5,9 @@ import ./knots { Knot, tie, total }
 // How long his thumb takes to reach the next knot, or the end of the cord.
 pub const slide_ms = 600
 
+// After this a finished reading stops changing, so that a paused page has nothing to repaint.
+const settled_ms = 5000
+
 // He has passed `felt` knots. `idle_ms` is the time since the last of them, or since he finished.
 pub type Reading {
   pub readonly cord: Cord,
@@ -40,6 +43,6 @@ pub fn Reading.feel_next(edit self) {
 }
 
 pub fn Reading.advance(edit self, ms: Int) {
-  @idle_ms += ms
+  @idle_ms = min(@idle_ms + ms, settled_ms)
   if @idle_ms >= slide_ms { @feel_next() }
 }
