@@ -70,3 +70,24 @@ h2 { color: var(--maize); font-size: 1.6rem; font-weight: 400 }
 .controls button { min-height: 2rem; padding: 0 .75rem; border: 2px solid var(--slate); background: none; box-shadow: none; color: var(--wool); font-size: 1rem }
 .controls button:hover { border-color: var(--sky) }
 .controls button[aria-pressed=true] { border-color: var(--maize); background: var(--maize); color: var(--night) }
+
+.wall, main > footer { margin-top: .5rem; padding: 1rem .75rem; border-top: 2px dotted var(--slate) }
+.wall ul { display: flex; flex-wrap: wrap; gap: 1rem; padding: .5rem 0 0; list-style: none }
+.wall li { margin: 0 }
+.wall li p { margin-top: .25rem; font-size: 1rem }
+main > footer { display: flex; flex-wrap: wrap; align-items: center; justify-content: space-between; gap: 1rem; font-size: .95rem }
+
+/* On a narrow screen the cords go under the pass, with his thoughts beside them. */
+@media (max-width: 720px) {
+  main { display: grid; grid-template-columns: minmax(0, 54fr) minmax(0, 46fr); font-size: 1rem }
+  main > header, #pass, .news, .wall, main > footer { grid-column: 1 / -1 }
+  .stage { display: contents }
+  .dateline { flex-basis: 100% }
+  .controls button { padding: .3rem .5rem; font-size: .95rem }
+  .news { grid-row: 3; min-height: 3.4rem }
+  .close-up { grid-area: 4 / 1; margin-top: 2px }
+  .thoughts { grid-area: 4 / 2; grid-template-columns: minmax(0, 1fr); font-size: .95rem }
+  .ingredients { font-size: .85rem }
+  h2 { font-size: 1.25rem }
+}
+@media (max-width: 1240px) { main > header { padding-inline: .75rem } }

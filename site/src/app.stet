@@ -1,7 +1,25 @@
+import widgets/dialog
 import ./captions { Captions }
 import ./playback
 import ./rules/narration
 import ./stage { Stage }
+import ./wall { Wall }
+
+claim before playback.begin_again() { dialog.confirm returned true }
+
+action ask_to_begin_again() {
+  skip if running
+
+  detail = "Waman will be sixteen, with nothing on his wall."
+  if await dialog.confirm(
+    "Begin again?",
+    detail: detail,
+    accept: "Forget it all",
+    is_destructive: true,
+  ) {
+    playback.begin_again()
+  }
+}
 
 view Page() {
   <main>
@@ -12,6 +30,14 @@ view Page() {
     </header>
     <Stage/>
     <Captions/>
+    <Wall life={playback.story.life}/>
+    <footer>
+      <p class="aside">
+        "The runners were called chaskis, their shell a pututu, and the cords a khipu. The way of knotting numbers is real, and the messages are invented."
+      </p>
+      <div class="controls"><button on.click={ask_to_begin_again()}>"Begin again"</button></div>
+    </footer>
+    <dialog.ConfirmDialog/>
   </main>
 }
 

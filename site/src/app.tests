@@ -20,6 +20,18 @@ fn tab_with_first_bundle() -> BrowserTab {
   tab
 }
 
+fn tab_with_saved(life: Str) -> BrowserTab {
+  tab = blank_tab()
+  tab.store(:local, "life", life)
+  tab.visit("/")
+  tab
+}
+
+fn hurry_until(tab: BrowserTab, news: Str) {
+  tab.click(hurry)
+  expect becomes_true(30s, () => tab.has_text(css(".news"), news))
+}
+
 // Looks at the middle of each of the forty patches of sky that a herd can have.
 fn clouds_in_herd(tab: BrowserTab) -> Int {
   List.filled_by(40, index => (33 + index % 10 * 46, 19 + index / 10 * 34)).count(((x, y)) => {
@@ -76,6 +88,7 @@ test "a trumpet comes first, and there's no cord to feel until the bundle arrive
 }
 
 test "while the pass is paused he keeps the bundle, and its cords can still be counted" {
+  set_time_limit(120s)
   tab = tab_with_first_bundle()
   tab.click("Pause")
   tab.click("Feel the cord of crabs")
@@ -108,4 +121,70 @@ test "hurrying stops at a touch, or when a visitor comes" {
   expect becomes_true(20s, () => tab.has_text(css(".news"), "for once isn't running"))
   expect tab.attribute(hurry, "aria-pressed") == "false"
   expect tab.texts(css(".dateline")) == ["Waman, aged 19. Day in the rains."]
+}
+
+test "a traveler's fish corrects the sky, and it's still corrected after a reload" {
+  set_time_limit(120s)
+  tab = tab_with_saved(`{"errand": 4}`)
+  hurry_until(tab, "for once isn't running")
+  expect tab.texts(css("#count li")) == ["a llama", "a potato leaf"]
+  expect tab.count(css(".wall li")) == 0
+  wait(8s)
+  expect tab.has_text(css(".news"), "leaves him a dried fish")
+  expect tab.texts(css(".ingredients li")) == ["a dried fish", "a terrace"]
+  tab.reload()
+  expect tab.texts(css(".wall li")) == ["a dried fish"]
+  expect tab.has_text(css(".dateline"), "Waman, aged 31.")
+
+  // The fish's belly shows on the wall by the west hut, which is where the next errand ends.
+  hurry_until(tab, "He gets his breath back")
+  expect tab.color_at(css("#pass"), 246.0, 464.0) == wool
+}
+
+test "after his last errand, a younger runner makes something else of the same count" {
+  set_time_limit(120s)
+  tab = tab_with_saved(`{"errand": 13}`)
+  hurry_until(tab, "That was Waman's last bundle.")
+  count = tab.texts(css("#count h2"))
+  expect tab.texts(css("#count li")) == ["a farmer", "his rope"]
+  wait(8s)
+  expect tab.has_text(css(".dateline"), "Kusi, aged 16.")
+  expect tab.texts(css("#count h2")) == count
+  expect tab.texts(css("#count li")) == ["a guinea pig", "his rope"]
+}
+
+test "a second tab that's running behind takes up the gift, and doesn't save over it" {
+  set_time_limit(120s)
+  tab = tab_with_saved(`{"errand": 4}`)
+  other = blank_tab()
+  other.visit("/")
+  hurry_until(tab, "leaves him a dried fish")
+  hurry_until(other, "He gets his breath back")
+  tab.reload()
+  expect tab.has_text(css(".dateline"), "aged 34.")
+  for either in [tab, other] { expect either.texts(css(".wall li")) == ["a dried fish"] }
+}
+
+test "beginning again has to be confirmed, and outlasts a reload" {
+  tab = tab_with_saved(`{"errand": 15}`)
+  tab.click("Begin again")
+  tab.click("Cancel")
+  expect tab.has_text(css(".dateline"), "Kusi, aged 19.")
+  tab.click("Begin again")
+  tab.click("Forget it all")
+  expect tab.has_text(css(".dateline"), "Waman, aged 16.")
+  tab.reload()
+  expect tab.has_text(css(".dateline"), "Waman, aged 16.")
+}
+
+test "a save that can't be read starts the story from the beginning" {
+  tab = tab_with_saved(each("knots", `{"errand": -3}`, `{"errand": 2, "keepsakes": ["horse"]}`))
+  expect tab.has_text(css(".dateline"), "Waman, aged 16.")
+}
+
+test "it fits a phone, with cords that are wide enough for a finger" {
+  tab = tab_with_first_bundle()
+  tab.resize(360, 740)
+  expect not tab.overflows_horizontally(css("html"))
+  expect tab.bounding_box("Feel the cord of fish").width >= 44.0
 }

@@ -1,4 +1,5 @@
 // The page's state: the story, and how fast it's going.
+import storage
 import ./rules/bundle { Good }
 import ./rules/life { Life }
 import ./rules/story { Story }
@@ -16,7 +17,10 @@ pub table Pace | pass_speed: Int | thumb_speed: Int {
   hurried      | 8               | 8
 }
 
-pub var story = Story(Life {})
+// Tabs follow each other, so that one which is behind can't save over a gift.
+live saved = storage.slot("life", Life {}, on.outside_change: resume())
+
+pub var story = Story(@saved.value)
 
 pub var pace = if Window.matches_media("(prefers-reduced-motion: reduce)") {
   Pace.paused
@@ -25,7 +29,7 @@ pub var pace = if Window.matches_media("(prefers-reduced-motion: reduce)") {
 }
 
 task keep_time {
-  if @pace == :paused { skip_to_bundle() }
+  resume()
 
   var last_frame = (await Window.next_frame()).floor()
   loop {
@@ -37,15 +41,25 @@ task keep_time {
   }
 }
 
-// A page that opens paused should still have cords to touch.
-fn skip_to_bundle() {
-  while @story.stage == :announced { @story.advance(longest_frame_ms) }
+fn resume() { start(@saved.value) }
+
+fn start(life: Life) {
+  @story = Story(life)
+
+  // A page that's paused should still have cords to touch.
+  while @pace == :paused and @story.stage == :announced { @story.advance(longest_frame_ms) }
+}
+
+pub fn begin_again() {
+  @saved.set(Life {})
+  start(Life {})
 }
 
 fn play(ms: Int) {
   earlier = @story
   @story.advance(ms * @pace.pass_speed)
   @story.daydream(ms * @pace.thumb_speed)
+  if @story.life != earlier.life { @saved.set(@story.life) }
 
   has_visitor = @story.stage is :traveler_coming(_) | :heir_coming
   if @pace == :hurried and has_visitor and @story.stage != earlier.stage { @pace = :steady }
