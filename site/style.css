@@ -29,6 +29,7 @@ h1 { color: var(--maize); font-size: 1.5rem; font-weight: 400 }
 
 .stage { display: grid; grid-template-columns: minmax(0, 480fr) minmax(0, 128fr) }
 #pass, #close-up { width: 100%; height: auto; outline: 2px solid var(--slate) }
+.stage:has(.cords span) #pass { cursor: pointer }
 .close-up { position: relative; align-self: start; container-type: inline-size }
 
 /* Each button covers one cord, and has its name at the foot. */

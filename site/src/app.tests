@@ -131,6 +131,7 @@ test "a traveler's fish corrects the sky, and it's still corrected after a reloa
   expect tab.count(css(".wall li")) == 0
   wait(8s)
   expect tab.has_text(css(".news"), "leaves him a dried fish")
+  expect tab.has_text(css(".dateline"), "Waman, aged 28.")
   expect tab.texts(css(".ingredients li")) == ["a dried fish", "a terrace"]
   tab.reload()
   expect tab.texts(css(".wall li")) == ["a dried fish"]
@@ -187,4 +188,12 @@ test "it fits a phone, with cords that are wide enough for a finger" {
   tab.resize(360, 740)
   expect not tab.overflows_horizontally(css("html"))
   expect tab.bounding_box("Feel the cord of fish").width >= 44.0
+}
+
+test "touching the pass itself goes through the cords in turn" {
+  tab = tab_with_first_bundle()
+  for _ in 0..6 { tab.click(css("#pass")) }
+  expect tab.texts(css("#count h2")) == ["40 fish"]
+  for _ in 0..5 { tab.click(css("#pass")) }
+  expect tab.texts(css("#count h2")) == ["3 rafts"]
 }

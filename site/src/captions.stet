@@ -22,7 +22,7 @@ pub view Captions() {
       }
     } else {
       <p class="aside">
-        "He carries the news of the whole empire, and has seen none of it. Whatever the cords count, he pictures in the clouds, out of things that he knows."
+        "An Inca relay runner carries the news of the whole empire, and has seen none of it. Whatever the cords count, he pictures in the clouds, out of things that he knows."
       </p>
       <p class="aside">
         "A cord is read downward: hundreds, then tens, then a long knot with a turn for each one. A lone one is a figure of eight, and bare cord is zero."

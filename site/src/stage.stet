@@ -31,6 +31,7 @@ pub view Stage() {
       height="270"
       role="img"
       aria-label="The mountain pass, and the clouds above it"
+      on.click={playback.touch(playback.story.cord_at_hand())}
       on.mount={await animate_pass(element)}
     ></canvas>
     <div class="close-up">

@@ -31,7 +31,7 @@ fn person_for(life: Life) -> Person {
 }
 
 fn cast_of(story: Story) -> List<Actor> {
-  runner = person_for(story.life)
+  runner = person_for(story.life_on_show())
   standing = runner.posed(none, :nothing)
   step = story.stage_ms / 80
   gone = story.share_of(out_of_sight - arms_reach)

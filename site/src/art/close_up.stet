@@ -10,19 +10,19 @@ import ./picture { Picture }
 import ./real_sprites { real_sprite }
 
 const conch = Picture.parse("""
-  ..........w..w.......
-  ........wwwwwwww.....
-  .....w.wwywwwwwwww...
-  ....wwywwywwwwwwwww..
-  ..wywwywwywwwwwwwwww.
-  yywywwywwywwwrrrrrwww
-  ..wywwywwywwrrkkkrrrw
-  ....wwywwywrrkkkrrww.
-  ......ywwywrrrrrrww..
-  ........wwywwwwwww...
-  ..........e..........
-  .........rrr.........
-  .........r.r.........
+  .........w...........
+  ......w..ww..........
+  ......ww.www.........
+  ...w.wwwywwwwww......
+  ..wwywwwywwwwwwwww...
+  yywwywwwywwwwwwwwwwww
+  ..wwywwwywwwwwwyyyrrw
+  ...y.ywwywwyyyrrrrrw.
+  ......yy.wyrrrrrrww..
+  ......y..wrrrrrrww...
+  .........wrrrrww.....
+  ........wwwwww.......
+  ........ww...........
   """)
 
 table pet_of(home: Home) -> Thing {

@@ -21,7 +21,7 @@ pub fn draw_pass(scenery: Scenery, story: Story) -> Picture {
   daydream.draw_place(edit frame, story, camera)
   scenery.draw_land(edit frame, camera, clock)
   draw_roadside(edit frame, story.life.home(), camera, clock)
-  draw_keepsakes(edit frame, story.life.keepsakes, camera)
+  draw_keepsakes(edit frame, story.life_on_show().keepsakes, camera)
   draw_cast(edit frame, story, camera)
   sky.draw_weather(edit frame, camera, clock)
   daydream.draw_count(edit frame, story)

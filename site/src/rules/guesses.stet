@@ -41,12 +41,7 @@ table herders_guess(subject: Subject) -> Figure {
   )
   :good(:fish)      => idea(
     "They go about in herds and are good dried, so they're small llamas, with fins.",
-    [
-      put(:llama, 6, 1),
-      put(:leaf, 1, 3),
-      put(:leaf, 1, 8, turn: :upended),
-      put(:leaf, 9, 9, turn: :upended),
-    ],
+    [put(:llama, 6, 1), put(:leaf, 1, 3), put(:leaf, 1, 8, turn: :upended), put(:leaf, 8, 3)],
   )
   :good(:raft)      => idea(
     "It carries a man over the wet, as a sandal does. He hangs up his cloak to dry on the way.",

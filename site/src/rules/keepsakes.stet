@@ -11,7 +11,7 @@ pub table keepsake_for(subject: Subject) -> Keepsake {
   :place(:desert)   => gift("A salt trader", "a heap of sand", "The desert is what the wind made of his heap of sand, only more so.")
   :place(:cusco)    => gift("A mason", "a clay model of a gateway", "Cusco has doors that lean inward, and stones that fit like teeth.")
   :good(:fish)      => gift("A fisherman's widow", "a dried fish", "No legs at all, and no neck. He admires how they manage.")
-  :good(:raft)      => gift("A pilot", "a toy raft", "Logs, a mast and a sail. He was right about hanging up the cloth.")
+  :good(:raft)      => gift("A pilot", "a toy raft", "Logs, a mast and a sail. The wind does the running, which seems like cheating.")
   :good(:crab)      => gift("A pilgrim", "a crab's shell", "It's even less likely than what he had thought of.")
   :good(:monkey)    => gift("A coca picker", "an orphaned monkey", "The rope is part of the animal. It has already stolen his spoon.")
   :good(:jaguar)    => gift("A hunter", "a carved jaguar", "Long, low and quiet. He's glad that the pass is too cold for them.")

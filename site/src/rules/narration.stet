@@ -9,7 +9,8 @@ import ./story { Story }
 
 pub fn dateline(story: Story) -> Text {
   light = lighting_at(story.clock_ms).nearest()
-  "{story.life.name()}, aged {story.life.age()}. {light.title} {season_at(story.clock_ms).title}."
+  life = story.life_on_show()
+  "{life.name()}, aged {life.age()}. {light.title} {season_at(story.clock_ms).title}."
 }
 
 pub fn news(story: Story) -> Text {
@@ -32,7 +33,7 @@ pub fn news(story: Story) -> Text {
 
 fn invitation(story: Story) -> Text {
   if story.is_counting() {
-    return "His thumb goes down the cord. Touch it again to hurry him."
+    return "His thumb goes down the cord. Touch it to hurry him."
   }
 
   match story.bundle.cords.size - story.counted.size {

@@ -51,16 +51,16 @@ pub const hillside: List<Sight> = [
 
 const on_every_road: List<Sight> = [
   at(4, :staff), at(6, :cloak, lift: 5), at(290, :sandal), at(196, :flame), at(208, :pot),
-  at(420, :llama), at(446, :llama), at(520, :tuft), at(585, :potato), at(596, :leaf),
-  at(603, :leaf), at(700, :tuft), at(790, :feather), at(930, :tuft), at(1010, :fox),
+  at(420, :llama), at(446, :llama), at(520, :tuft), at(585, :potato), at(598, :leaf),
+  at(605, :leaf), at(700, :tuft), at(790, :feather), at(930, :tuft), at(1010, :fox),
   at(1150, :tuft), at(1270, :llama), at(1380, :tuft), at(1472, :bowl), at(1486, :flame),
   at(1572, :rope),
 ]
 
 table brought_from(home: Home) -> List<Sight> {
   :herder => [at(330, :llama), at(352, :llama), at(1610, :llama)]
-  :weaver => [at(318, :cloth), at(337, :comb), at(348, :spindle), at(360, :yarn), at(380, :cavy)]
-  :fowler => [at(318, :nest), at(331, :egg), at(348, :duck), at(364, :reed), at(380, :frog)]
+  :weaver => [at(314, :cloth), at(337, :comb), at(348, :spindle), at(360, :yarn), at(380, :cavy)]
+  :fowler => [at(316, :nest), at(331, :egg), at(348, :duck), at(364, :reed), at(380, :frog)]
 }
 
 pub fn roadside(home: Home) -> List<Sight> { on_every_road + brought_from(home) }

@@ -82,6 +82,17 @@ pub fn Story.runner_x(self) -> Int {
   if @bundle.place.is_west { west_post + covered } else { east_post - covered }
 }
 
+// His life moves on as soon as he has a gift, but he shouldn't be seen to age while he holds it up.
+pub fn Story.life_on_show(self) -> Life {
+  if @stage is :gift_given(_) { @bearer } else { @life }
+}
+
+// Returns the cord that he's counting, or else the one after the last that he felt.
+pub fn Story.cord_at_hand(self) -> Good {
+  last = @bundle.cords.find_where(cord => @reading?.cord == cord) else return @bundle.cords[0].good
+  @bundle.cords[if @is_counting() { last } else { (last + 1) % @bundle.cords.size }].good
+}
+
 pub fn Story.is_counting(self) -> Bool { @reading is some(reading) and not reading.is_done }
 
 // Starts down a cord, or hurries on to its next knot if he's already counting it.
@@ -93,6 +104,9 @@ pub fn Story.touch(edit self, good: Good) {
   cord = @bundle.cords.first_where(cord => cord.good == good) else return
   if edit @reading is some(reading) and reading.cord == cord and not reading.is_done {
     reading.feel_next()
+
+    // The ordinary clouds have to be gone before the first counted one appears.
+    @gaze_ms = look_up_ms
   } else {
     @reading = Reading(cord)
   }

@@ -22,7 +22,7 @@ test "a second touch hurries the count, and touching another cord starts afresh"
   play_until(edit story, :carrying)
   story.touch(:crab)
   story.touch(:crab)
-  expect story.reading?.tally() == 100
+  expect story.reading?.tally() == 100 and story.gaze_ms == look_up_ms
   story.touch(:raft)
   expect story.reading?.tally() == 0 and story.counted == []
   story.touch(:macaw)
