@@ -1,4 +1,5 @@
 import widgets/dialog
+import ./audio
 import ./captions { Captions }
 import ./playback
 import ./rules/narration
@@ -49,5 +50,6 @@ view Controls() {
     <button aria-pressed={playback.pace == :hurried} on.click={playback.toggle(:hurried)}>
       "Hurry to the next visitor"
     </button>
+    <button aria-pressed={audio.is_on} on.click={audio.toggle()}>"Sound"</button>
   </div>
 }

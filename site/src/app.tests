@@ -197,3 +197,18 @@ test "touching the pass itself goes through the cords in turn" {
   for _ in 0..5 { tab.click(css("#pass")) }
   expect tab.texts(css("#count h2")) == ["3 rafts"]
 }
+
+test "the sound is off until it's asked for, and a count goes on as usual with it" {
+  tab = tab_with_first_bundle()
+  expect tab.attribute("Sound", "aria-pressed") == "false"
+  tab.click("Sound")
+  expect tab.attribute("Sound", "aria-pressed") == "true"
+  tab.click("Feel the cord of rafts")
+  wait(4s)
+  expect tab.texts(css("#count h2")) == ["3 rafts"]
+}
+
+test "nothing breaks under random clicks and reloads" {
+  set_time_limit(120s)
+  tab_with_first_bundle().run_random_steps(40)
+}

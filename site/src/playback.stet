@@ -1,6 +1,8 @@
 // The page's state: the story, and how fast it's going.
 import storage
+import ./audio
 import ./rules/bundle { Good }
+import ./rules/cues { cue_between }
 import ./rules/life { Life }
 import ./rules/story { Story }
 
@@ -59,15 +61,22 @@ fn play(ms: Int) {
   earlier = @story
   @story.advance(ms * @pace.pass_speed)
   @story.daydream(ms * @pace.thumb_speed)
+  sound_changes_since(earlier)
   if @story.life != earlier.life { @saved.set(@story.life) }
 
   has_visitor = @story.stage is :traveler_coming(_) | :heir_coming
   if @pace == :hurried and has_visitor and @story.stage != earlier.stage { @pace = :steady }
 }
 
+fn sound_changes_since(earlier: Story) {
+  if cue_between(earlier, @story) is some(cue) { audio.play(cue) }
+}
+
 pub fn touch(good: Good) {
   if @story.stage != :carrying { return }
+  earlier = @story
   @story.touch(good)
+  sound_changes_since(earlier)
   if @pace == :hurried { @pace = :steady }
 }
 
