@@ -60,7 +60,7 @@ h1 { color: var(--maize); font-size: 1.5rem; font-weight: 400 }
 .news { padding: .35rem .75rem; background: var(--slate); outline: 2px solid var(--slate) }
 
 /* The height is set, so that what's below doesn't jump as the words change. */
-.thoughts { display: grid; grid-template-columns: 1fr 1fr; align-content: start; gap: 1rem 2.5rem; min-height: 8rem; padding: .6rem .75rem }
+.thoughts { display: grid; grid-template-columns: 1fr 1fr; align-content: start; gap: 1rem 2.5rem; min-height: 8rem; padding: .75rem }
 .thoughts section { display: flex; flex-wrap: wrap; align-content: start; align-items: center; gap: .15rem 1.25rem }
 .thoughts section p { width: 100% }
 h2 { color: var(--maize); font-size: 1.6rem; font-weight: 400 }
@@ -81,7 +81,7 @@ main > footer { display: flex; flex-wrap: wrap; align-items: center; justify-con
 /* On a narrow screen the cords go under the pass, with his thoughts beside them. */
 @media (max-width: 720px) {
   main { display: grid; grid-template-columns: minmax(0, 54fr) minmax(0, 46fr); font-size: 1rem }
-  main > header, #pass, .news, .wall, main > footer { grid-column: 1 / -1 }
+  main > header, .pass, .news, .wall, main > footer { grid-column: 1 / -1 }
   .stage { display: contents }
   .dateline { flex-basis: 100% }
   .controls button { padding: .3rem .5rem; font-size: .95rem }

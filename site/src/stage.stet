@@ -25,15 +25,17 @@ fn animate_close_up(element: HTMLCanvasElement) {
 
 pub view Stage() {
   <div class="stage">
-    <canvas
-      id="pass"
-      width="480"
-      height="270"
-      role="img"
-      aria-label="The mountain pass, and the clouds above it"
-      on.click={playback.touch(playback.story.cord_at_hand())}
-      on.mount={await animate_pass(element)}
-    ></canvas>
+    // The whole picture is a shortcut for a pointer. A keyboard has the cords' own buttons.
+    <div class="pass" role="presentation" on.click={playback.touch(playback.story.cord_at_hand())}>
+      <canvas
+        id="pass"
+        width="480"
+        height="270"
+        role="img"
+        aria-label="The mountain pass, and the clouds above it"
+        on.mount={await animate_pass(element)}
+      ></canvas>
+    </div>
     <div class="close-up">
       <canvas
         id="close-up"

@@ -50,3 +50,23 @@ test "every pixel of the pass is painted, wherever he is" {
     play(edit story, 5000)
   }
 }
+
+// Says whether two stories' pictures differ among the counted clouds, and along the horizon.
+fn differences(scenery: Scenery, first: Story, second: Story) -> (Bool, Bool) {
+  (one, other) = (draw_pass(scenery, first), draw_pass(scenery, second))
+  rows = List.filled_by(180, y => any x in 0..pass_width { one.at(x, y) != other.at(x, y) })
+  (rows[..sky_height].has(true), rows[sky_height..].has(true))
+}
+
+test "a keepsake redraws its own part of the sky, and a new runner redraws it all" {
+  scenery = Scenery()
+  guessed = picturing(Life {}, :fish)
+  lives = [
+    Life { keepsakes: [:good(:fish)] },
+    Life { keepsakes: [:place(:sea)] },
+    Life { keepsakes: [:good(:crab)] },
+    Life { errand: 16 },
+  ]
+  changes = lives.map(life => differences(scenery, guessed, picturing(life, :fish)))
+  expect changes == [(true, false), (false, true), (false, false), (true, true)]
+}

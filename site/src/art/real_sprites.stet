@@ -217,14 +217,14 @@ const lord = Picture.parse("""
   ...y.y.y...
   ...yyyyy...
   ...rrrrr...
-  .y.ykyky.y.
-  ywyyyyyyywy
-  .y..yyy..y.
+  yy.ykyky.yy
+  wwyyyyyyyww
+  yy..yyy..yy
   ...yyyyy...
-  ..yyyyyyy..
-  ..ykyyyky..
-  ..yykkkyy..
-  ..yyyyyyy..
+  .yyyyyyyyy.
+  .y.yyyyy.y.
+  .y.ykkky.y.
+  ...yyyyy...
   ...yyyyy...
   ...yy.yy...
   ..yyy.yyy..
