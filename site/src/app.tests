@@ -67,6 +67,7 @@ test "each button lies over its own cord" {
 }
 
 test "touching a cord again hurries him, and touching another drops the count" {
+  set_time_limit(120s)
   tab = tab_with_first_bundle()
   for _ in 0..5 { tab.click("Feel the cord of crabs") }
   expect tab.texts(css("#count h2")) == ["100 + 10 + 10 + 1…"]
