@@ -16,16 +16,21 @@ pub type Reading {
   pub readonly is_done: Bool,
   pub readonly idle_ms: Int,
 }
+  // He feels the very knots that the cord is drawn with, and not just some with the same sum.
+  claim @knots == tie(@cord.count)
   claim total(@knots) == @cord.count
   claim @felt <= @knots.size
   claim if @is_done { @felt == @knots.size }
 
 pub fn Reading.new(cord: Cord) -> Reading {
+  claim result.cord == cord and result.felt == 0 and not result.is_done
+
   Reading { cord, knots: tie(cord.count), felt: 0, is_done: false, idle_ms: 0 }
 }
 
 // What the knots that he has passed add up to. The sky shows this many clouds.
 pub fn Reading.tally(self) -> Int {
+  claim result == tie(@cord.count)[..@felt].sum(knot => knot.worth)
   claim 0 <= result <= @cord.count
   claim if @is_done { result == @cord.count }
 
@@ -43,6 +48,10 @@ pub fn Reading.feel_next(edit self) {
 }
 
 pub fn Reading.advance(edit self, ms: Int) {
+  // However long a frame takes, he neither skips a knot nor goes back over one.
+  claim @cord == old @cord and old @felt <= @felt <= old @felt + 1
+  claim if old @is_done { @is_done }
+
   @idle_ms = min(@idle_ms + ms, settled_ms)
   if @idle_ms >= slide_ms { @feel_next() }
 }
