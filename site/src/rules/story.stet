@@ -40,6 +40,14 @@ pub type Story {
   pub readonly counted: List<Good> = [],
   pub readonly gaze_ms: Int = 0,
 }
+  // Each bundle ages him by exactly one errand, once it has gone on.
+  claim if @stage is :gift_given(_) | :farewell | :resting {
+    @life.errand == @bearer.errand + 1
+  } else {
+    @life == @bearer
+  }
+  claim if @stage is :traveler_coming(_) | :gift_given(_) { @bearer.age() is 19 | 28 | 40 | 49 }
+  claim if @stage is :heir_coming | :farewell { @bearer.age() == 55 }
 
 // Begins at dawn, with the trumpet for the life's next errand.
 pub fn Story.new(life: Life) -> Story {
@@ -130,9 +138,25 @@ fn Story.note_count(edit self) {
 }
 
 pub fn Story.advance(edit self, ms: Tick) {
+  // The runner changes only at a farewell, when he's 55. He hands down just his newest keepsake.
+  claim if old @stage == :heir_coming and @stage == :farewell {
+    old @life.age() == 55
+      and @life.age() == 16
+      and @life.home() != old @life.home()
+      and @life.keepsakes.size <= 1
+      and @life.keepsakes.last() == (old @life.keepsakes).last()
+  } else {
+    @life.generation() == old @life.generation()
+  }
+
   // What a traveler has corrected stays corrected for as long as he runs.
   claim if @life.generation() == old @life.generation() {
     every subject in old @life.keepsakes { @life.keepsakes.has(subject) }
+  }
+
+  // A traveler never goes by without leaving the gift.
+  claim if old @stage is :traveler_coming(gift) and @stage != old @stage {
+    @stage == :gift_given(gift) and @life.keepsakes.has(gift)
   }
 
   // Nothing but a traveler's gift corrects anything.
@@ -165,7 +189,13 @@ fn Story.finish_stage(edit self) {
     @life.finish_errand()
   }
 
-  if next == :announced { @await_bundle() }
+  if next == :announced {
+    @bearer = @life
+    @bundle = bundle.for_errand(@life.errand)
+    @reading = none
+    @counted = []
+  }
+
   @stage = next
   @stage_ms = 0
 }
@@ -182,11 +212,4 @@ fn Story.fitting_gift(self) -> Subject? {
   place = Subject.place(@bundle.place)
   choices = if @life.age() == 40 { [place, good] } else { [good, place] }
   choices.first_where(subject => not @life.keepsakes.has(subject))
-}
-
-fn Story.await_bundle(edit self) {
-  @bearer = @life
-  @bundle = bundle.for_errand(@life.errand)
-  @reading = none
-  @counted = []
 }
