@@ -81,6 +81,11 @@ pub fn Story.runner_x(self) -> Int {
   // He has never been farther than the next hut.
   claim west_post <= result <= east_post
 
+  // He gets there just when the time for a man of his age is up.
+  claim if @stage == :carrying {
+    (result == far_post(self)) == (@stage_ms >= @life.crossing_ms())
+  }
+
   covered = match @stage {
     :announced => 0
     :carrying => @share_of(east_post - west_post)
@@ -88,6 +93,36 @@ pub fn Story.runner_x(self) -> Int {
   }
 
   if @bundle.place.is_west { west_post + covered } else { east_post - covered }
+}
+
+spec fn far_post(story: Story) -> Int {
+  if story.bundle.place.is_west { east_post } else { west_post }
+}
+
+spec fn distance_left(story: Story) -> Int { (far_post(story) - story.runner_x()).abs() }
+
+// After the same time on the road an older man is never ahead, and he's still running when a
+// younger one arrives.
+pub proof fn he_slows_with_the_years(younger: Story, older: Story) {
+  require younger.stage == :carrying and older.stage == :carrying
+  require younger.life.age() < older.life.age() and younger.stage_ms == older.stage_ms
+  claim distance_left(older) >= distance_left(younger)
+  claim if younger.stage_ms == younger.life.crossing_ms() {
+    distance_left(younger) == 0 and distance_left(older) > 0
+  }
+
+  a_longer_crossing_covers_less(
+    older.stage_ms,
+    younger.life.crossing_ms(),
+    older.life.crossing_ms(),
+  )
+}
+
+proof fn a_longer_crossing_covers_less(ms: Size, quick: Int, slow: Int) {
+  require 0 < quick <= slow
+
+  spec road = east_post - west_post
+  claim min(ms, slow) * road / slow <= min(ms, quick) * road / quick
 }
 
 // His life moves on as soon as he has a gift, but he shouldn't be seen to age while he holds it up.
@@ -106,6 +141,7 @@ pub fn Story.is_counting(self) -> Bool { @reading is some(reading) and not readi
 // Starts down a cord, or hurries on to its next knot if he's already counting it.
 pub fn Story.touch(edit self, good: Good) {
   claim @life == old @life
+  claim @stage == old @stage and @stage_ms == old @stage_ms and @runner_x() == old @runner_x()
   claim if old @stage != :carrying { identical(self, old self) }
 
   if @stage != :carrying { return }
@@ -125,6 +161,7 @@ pub fn Story.touch(edit self, good: Good) {
 // Moves his thumb and his eyes. They go on even while the pass is paused.
 pub fn Story.daydream(edit self, ms: Tick) {
   claim @life == old @life
+  claim @stage == old @stage and @stage_ms == old @stage_ms and @runner_x() == old @runner_x()
 
   if edit @reading is some(reading) { reading.advance(ms) }
   @gaze_ms = (@gaze_ms + if @reading is none { -ms } else { ms }).clamp(0, look_up_ms)
@@ -138,6 +175,15 @@ fn Story.note_count(edit self) {
 }
 
 pub fn Story.advance(edit self, ms: Tick) {
+  claim @clock_ms == old @clock_ms + ms
+  claim @stage_ms == if @stage == old @stage { old @stage_ms + ms } else { 0 }
+
+  // He hands the bundle over as soon as he has made the crossing and finished his count.
+  claim if old @stage == :carrying {
+    has_crossed = old @stage_ms + ms >= old @life.crossing_ms()
+    @stage == if has_crossed and not @is_counting() { :handing_over } else { :carrying }
+  }
+
   // The runner changes only at a farewell, when he's 55. He hands down just his newest keepsake.
   claim if old @stage == :heir_coming and @stage == :farewell {
     old @life.age() == 55
