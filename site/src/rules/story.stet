@@ -48,6 +48,16 @@ pub type Story {
   }
   claim if @stage is :traveler_coming(_) | :gift_given(_) { @bearer.age() is 19 | 28 | 40 | 49 }
   claim if @stage is :heir_coming | :farewell { @bearer.age() == 55 }
+  // The cord under his thumb is one of this errand's, and no bundle goes on without a finished
+  // count.
+  claim @bundle == bundle.for_errand(@bearer.errand)
+  claim if @reading is some(reading) { @stage != :announced and @bundle.cords.has(reading.cord) }
+  claim if @stage is not :announced | :carrying { @reading is some(reading) and reading.is_done }
+  // He has looked right up, which clears the ordinary clouds, by the time that he feels a knot.
+  claim 0 <= @gaze_ms <= look_up_ms
+  claim if @reading is some(reading) {
+    @gaze_ms == look_up_ms or (reading.felt == 0 and reading.idle_ms <= @gaze_ms)
+  }
 
 // Begins at dawn, with the trumpet for the life's next errand.
 pub fn Story.new(life: Life) -> Story {
@@ -143,6 +153,9 @@ pub fn Story.touch(edit self, good: Good) {
   claim @life == old @life
   claim @stage == old @stage and @stage_ms == old @stage_ms and @runner_x() == old @runner_x()
   claim if old @stage != :carrying { identical(self, old self) }
+  claim if old @stage == :carrying and (old @bundle.cords).any(cord => cord.good == good) {
+    @reading is some(reading) and reading.cord.good == good
+  }
 
   if @stage != :carrying { return }
   cord = @bundle.cords.first_where(cord => cord.good == good) else return
@@ -200,6 +213,12 @@ pub fn Story.advance(edit self, ms: Tick) {
     every subject in old @life.keepsakes { @life.keepsakes.has(subject) }
   }
 
+  // Who comes once the bundle has gone on.
+  claim if old @stage == :handing_over and @stage != old @stage { @stage == visit_due(old self) }
+
+  // Only a count keeps the story waiting.
+  claim if old @ms_left() <= ms and not @is_counting() { @stage != old @stage }
+
   // A traveler never goes by without leaving the gift.
   claim if old @stage is :traveler_coming(gift) and @stage != old @stage {
     @stage == :gift_given(gift) and @life.keepsakes.has(gift)
@@ -218,7 +237,20 @@ pub fn Story.advance(edit self, ms: Tick) {
   if @stage_ms >= @stage_length_ms() and not @is_counting() { @finish_stage() }
 }
 
+spec fn visit_due(story: Story) -> Stage {
+  reading = story.reading else return :resting
+  (good, place) = (Subject.good(reading.cord.good), Subject.place(story.bundle.place))
+  match (story.life.age(), story.life.keepsakes.has(good), story.life.keepsakes.has(place)) {
+    (19 | 28 | 49, false, _) | (40, false, true) => :traveler_coming(good)
+    (19 | 28 | 49, true, false) | (40, _, false) => :traveler_coming(place)
+    (55, _, _) => :heir_coming
+    else => :resting
+  }
+}
+
 fn Story.finish_stage(edit self) {
+  proved require @stage != :carrying or @reading?.is_done == true
+
   next: Stage = match @stage {
     :announced => :carrying
     :carrying => :handing_over

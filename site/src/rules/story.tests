@@ -56,6 +56,20 @@ test "if he has that already, the traveler corrects the place" {
   expect story.life.keepsakes == [:good(:macaw), :place(:forest)]
 }
 
+test "the traveler at 40 brings the place, or else the good, or else doesn't come" {
+  (crab, sea) = (Subject.good(:crab), Subject.place(:sea))
+  cases: List<(List<Subject>, List<Subject>)> = [
+    ([], [sea]),
+    ([sea], [sea, crab]),
+    ([crab, sea], [crab, sea]),
+  ]
+  for (keepsakes, expected) in cases {
+    var story = picturing(Life { errand: 8, keepsakes }, :crab)
+    play_until(edit story, :resting)
+    expect story.life == Life { errand: 9, keepsakes: expected }
+  }
+}
+
 test "a whole life brings four gifts, and then a younger runner" {
   var story = Story(Life {})
   while story.stage != :heir_coming { play(edit story, 100) }
@@ -84,4 +98,18 @@ test "each run takes longer than his last, until the next runner starts afresh" 
   for _ in 0..15 { times.push(time_crossing(edit story)) }
   expect every errand in 1..14 { times[errand] >= times[errand - 1] + 1000 }
   expect (times[0], times[13], times[14]) == (28_600, 56_300, 28_600)
+}
+
+test "whichever cords are touched, each of six runners gets four new keepsakes" (
+  choices: List<u8>,
+) {
+  var story = Story(Life {})
+  for errand in 0..6 * 14 {
+    play_until(edit story, :carrying)
+    story.touch(story.bundle.cords[(choices.get(errand % max(choices.size, 1)) else 0) % 3].good)
+    play_until(edit story, :handing_over)
+    if errand % 14 == 13 {
+      expect Set.of(story.life.keepsakes).size == if errand == 13 { 4 } else { 5 }
+    }
+  }
 }
