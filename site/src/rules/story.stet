@@ -48,6 +48,9 @@ pub type Story {
   }
   claim if @stage is :traveler_coming(_) | :gift_given(_) { @bearer.age() is 19 | 28 | 40 | 49 }
   claim if @stage is :heir_coming | :farewell { @bearer.age() == 55 }
+  claim if @life.generation() == @bearer.generation() {
+    every subject in @bearer.keepsakes { @life.keepsakes.has(subject) }
+  }
   // The cord under his thumb is one of this errand's, and no bundle goes on without a finished
   // count.
   claim @bundle == bundle.for_errand(@bearer.errand)

@@ -1,7 +1,9 @@
 // What's in the sky at this point in the story.
 import ./bundle { Subject }
-import ./guesses { Figure }
+import ./guesses { Figure, Piece }
 import ./imagination { imagine }
+import ./life { Life }
+import ./sights { has_seen }
 import ./story { Story }
 
 const change_ms = 1200
@@ -11,6 +13,25 @@ pub data Change { from: Figure? = none, to: Figure? = none, share: F64 = 1.0 }
 
 // A count takes shape once it's finished, and takes another when a gift or a new runner comes.
 pub fn change_in(story: Story, subject: Subject) -> Change {
+  spec is_counted = story.reading?.is_done == true
+  spec is_retold = story.stage is :gift_given(_) | :farewell
+  claim result.to == if is_counted { some(imagine(story.life, subject)) } else { none }
+  claim result.from == if is_retold { some(imagine(story.bearer, subject)) } else { none }
+
+  // Nothing is left of the earlier shape after two seconds.
+  spec changing_ms = if is_retold { story.stage_ms } else { story.reading?.idle_ms else 0 }
+  claim if changing_ms >= 2000 { result.share == 1.0 }
+
+  // He never pictures a shape that he hasn't seen. What fades at a farewell is the old man's.
+  claim is_known_to(story.life, result.to)
+  claim is_known_to(if story.stage == :farewell { story.bearer } else { story.life }, result.from)
+
+  // What has been put right never turns back into a guess while he serves, even for a moment.
+  spec is_same_man = story.life.generation() == story.bearer.generation()
+  claim if is_counted and is_same_man and story.bearer.keepsakes.has(subject) {
+    is_real(result.to, subject) and (result.from is none or is_real(result.from, subject))
+  }
+
   reading = story.reading else return Change {}
   if not reading.is_done { return Change {} }
   to = imagine(story.life, subject)
@@ -19,6 +40,15 @@ pub fn change_in(story: Story, subject: Subject) -> Change {
   } else {
     Change { to, share: share_after(reading.idle_ms) }
   }
+}
+
+spec fn is_known_to(life: Life, cloud: Figure?) -> Bool {
+  figure = cloud else return true
+  every piece in figure.pieces { has_seen(life, piece.shape) }
+}
+
+spec fn is_real(cloud: Figure?, subject: Subject) -> Bool {
+  cloud is some(figure) and figure.pieces == [Piece { shape: :real(subject) }]
 }
 
 // How far the distant place has risen from behind the hills, from 0 to 1. It sinks as he rests.
@@ -30,6 +60,8 @@ pub fn rise_of_place(story: Story) -> F64 {
 
 // How solid the counted clouds are, from 0 to 1. They all fade together before the next trumpet.
 pub fn solidity(story: Story) -> F64 {
+  claim if story.stage != :resting or story.ms_left() >= 2000 { result == 1.0 }
+
   if story.stage == :resting { share_after(story.ms_left()) } else { 1.0 }
 }
 
