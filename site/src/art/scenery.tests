@@ -1,19 +1,6 @@
 import ../rules/sights { Thing, is_around }
+import ./helpers { shows }
 import ./terrain { pass_height, pass_width }
-
-fn is_at(frame: Picture, sprite: Picture, left: Int, top: Int) -> Bool {
-  every y in 0..sprite.height {
-    every x in 0..sprite.width {
-      sprite.at(x, y) is none or sprite.at(x, y) == frame.at(left + x, top + y)
-    }
-  }
-}
-
-fn shows(frame: Picture, sprite: Picture) -> Bool {
-  any y in 0..frame.height {
-    any x in 0..frame.width { is_at(frame, sprite, x, y) }
-  }
-}
 
 test "the things that a runner is said to have seen are just those that are drawn on his pass" {
   set_time_limit(120s)

@@ -1,0 +1,82 @@
+import ../rules/bundle { Subject, for_errand }
+import ../rules/flock { figure_height }
+import ../rules/helpers { picturing, play, play_until }
+import ../rules/imagination { imagine }
+import ../rules/life { Life }
+import ./helpers as art_helpers { collage, cropped, has_shape_of, is_at, shows }
+import ./pass { draw_pass }
+import ./scenery { Scenery }
+import ./terrain { pass_height, pass_width }
+
+// Nothing on the hills reaches above this row, so it can't hide the distant place.
+const skyline = 170
+
+// Returns the top left corner of each copy of a figure along the horizon, from left to right.
+fn find_on_horizon(scenery: Scenery, story: Story, figure: Figure) -> List<(Int, Int)> {
+  var layer = Picture(pass_width, pass_height), corners = List<(Int, Int)>()
+  draw_place(edit layer, story, story.runner_x() - pass_width / 2)
+  expect is_at(draw_pass(scenery, story), cropped(layer, 0, 0, pass_width, skyline), 0, 0)
+
+  // Its neighbors overlap its first and last columns, and the mist covers its foot.
+  middle = cropped(collage(figure), 1, 0, figure_width - 2, figure_height - 2)
+  for left in 0..pass_width {
+    for top in sky_height..skyline {
+      if has_shape_of(
+        middle,
+        place_zoom,
+        (x, y) => layer.at(left + x, top + y) is some(ink) and ink != :slate,
+      ) {
+        corners.push((left, top))
+      }
+    }
+  }
+
+  corners
+}
+
+test "each cloud over the pass, and the horizon, has the shape that this runner imagines" {
+  set_time_limit(120s)
+  scenery = Scenery()
+  errand = each(0, 14, 28) + each(0..4)
+  bundle = for_errand(errand)
+  place = Subject.place(bundle.place)
+  for cord in bundle.cords {
+    good = Subject.good(cord.good)
+    for life in [Life { errand, keepsakes: [good] }, Life { errand, keepsakes: [place] }] {
+      story = picturing(life, cord.good)
+      expect not find_on_horizon(scenery, story, imagine(life, place)).is_empty()
+
+      // It's still dawn, when the sky has none of the clouds' colors.
+      (frame, drawing) = (draw_pass(scenery, story), collage(imagine(life, good)))
+      for spot in arrange(cord.count, cord.count, story.clock_ms / beat_ms) {
+        expect has_shape_of(
+          drawing,
+          spot.zoom,
+          (x, y) => frame.at(spot.x + x, spot.y + y) is some(:wool | :maize | :sky),
+        )
+      }
+    }
+  }
+}
+
+test "from the first knot until he rests, the sky has his tally of clouds and no others" {
+  set_time_limit(120s)
+  (scenery, white) = (Scenery(), Picture.parse("w"))
+
+  // These have a traveler in the rains, a harvest, a traveler in the frosts, and a farewell.
+  var story = Story(Life { errand: each(1, 2, 11, 13) })
+  while (story.reading?.tally() else 0) == 0 { play(edit story, 100) }
+  while story.reading is some(reading) and (story.stage != :resting or story.ms_left() >= 2000) {
+    var sky = cropped(draw_pass(scenery, story), 0, 0, pass_width, sky_height)
+    for spot in arrange(reading.cord.count, reading.tally(), story.clock_ms / beat_ms) {
+      (width, height) = (figure_width * spot.zoom, figure_height * spot.zoom)
+      expect shows(cropped(sky, spot.x, spot.y, width, height), white)
+      sky.box(spot.x, spot.y, width, height, :night)
+    }
+
+    expect not shows(sky, white)
+    play(edit story, 700)
+  }
+
+  expect story.stage == :resting
+}
