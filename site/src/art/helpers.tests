@@ -32,8 +32,11 @@ pub fn is_at(frame: Picture, sprite: Picture, left: Int, top: Int) -> Bool {
 }
 
 pub fn shows(frame: Picture, sprite: Picture) -> Bool {
+  // Trying one pixel first rules out most places quickly.
+  (across, down) = (sprite.width / 2, sprite.height / 2)
+  middle = sprite.at(across, down)
   any y in 0..frame.height {
-    any x in 0..frame.width { is_at(frame, sprite, x, y) }
+    any x in 0..frame.width { (middle is none or frame.at(x + across, y + down) == middle) and is_at(frame, sprite, x, y) }
   }
 }
 

@@ -1,8 +1,12 @@
-import ../rules/bundle { for_errand }
+import ../rules/bundle { Subject, for_errand }
 import ../rules/flock { sky_height }
 import ../rules/helpers { picturing, play, play_until }
 import ../rules/life { Life }
-import ./helpers as art_helpers { count_patches }
+import ../rules/sights { Thing, has_seen }
+import ../rules/story { Stage }
+import ./familiar_sprites { familiar_sprite }
+import ./helpers as art_helpers { count_patches, cropped, shows }
+import ./real_sprites { real_sprite }
 
 // Counts the clouds in a finished frame, knowing nothing of where they were put. A cloud is a patch
 // that differs from the same sky just after he has looked up, before he has felt any knot.
@@ -69,4 +73,71 @@ test "a keepsake redraws its own part of the sky, and a new runner redraws it al
   ]
   changes = lives.map(life => differences(scenery, guessed, picturing(life, :fish)))
   expect changes == [(true, false), (false, true), (false, false), (true, true)]
+}
+
+fn shows_thing(frame: Picture, thing: Thing) -> Bool {
+  sprite = familiar_sprite(thing)
+  [sprite.outlined(), sprite.outlined().mirrored(), sprite.enlarged(2)].any(
+    form => shows(frame, form)
+  )
+}
+
+test "everything that a runner is said to have seen comes into view as he runs" {
+  set_time_limit(120s)
+  (scenery, life) = (Scenery(), Life { errand: each(0, 14, 28) })
+  var story = Story(life), missing = Thing.all.filter(thing => has_seen(life, :familiar(thing)))
+  while not missing.is_empty() and story.stage != :heir_coming {
+    frame = draw_pass(scenery, story)
+    missing.retain(thing => not shows_thing(frame, thing))
+    play(edit story, 4000)
+  }
+
+  expect missing == []
+}
+
+test "the road has the guinea pig or the duck from the moment that its runner takes over" {
+  scenery = Scenery()
+  (errand, expected) = each((13, (true, false)), (27, (false, true)), (41, (false, false)))
+  var story = Story(Life { errand })
+  play_until(edit story, :farewell)
+  frame = draw_pass(scenery, story)
+  expect (shows_thing(frame, :cavy), shows_thing(frame, :duck)) == expected
+}
+
+test "he holds up the gift that corrects his sky, and then it joins the others on his wall" {
+  (scenery, gift) = (Scenery(), Subject.good(:jaguar))
+  keepsakes: List<Subject> = [:good(:lord), :good(:litter), :good(:chili), :place(:desert)]
+  var story = picturing(Life { errand: 25, keepsakes }, :jaguar)
+  for stage in [Stage.traveler_coming(gift), :gift_given(gift), :resting] {
+    play_until(edit story, stage)
+    frame = draw_pass(scenery, story)
+    expect keepsakes.all(subject => shows(frame, real_sprite(subject)))
+    expect shows(frame, real_sprite(gift)) == (stage == :resting)
+
+    // He's facing west, and so is what he holds.
+    expect shows(frame, real_sprite(gift).mirrored()) == (stage == :gift_given(gift))
+  }
+}
+
+// Says whether there's a hut's roof to the west of the runner, and to the east of him.
+fn huts_beside(frame: Picture) -> (Bool, Bool) {
+  (hem, ridge) =
+    (Picture.parse("rrrrrrrr"), Picture.parse("kkkkkkkkkkkkkkk\nyyyyyyyyyyyyyyy\nyyyyyyyyyyyyyyy"))
+  expect shows(cropped(frame, 235, 200, 10, 50), hem)
+  (shows(cropped(frame, 0, 170, 235, 50), ridge), shows(cropped(frame, 245, 170, 235, 50), ridge))
+}
+
+test "he's drawn on the near side of each hut, with open road between them" {
+  scenery = Scenery()
+  var story = Story(Life {}), views = List<(Bool, Bool)>()
+  while story.life.errand < 2 {
+    huts = huts_beside(draw_pass(scenery, story))
+    if views.last() != huts { views.push(huts) }
+    play(edit story, 2000)
+  }
+
+  west = (true, false)
+  neither = (false, false)
+  east = (false, true)
+  expect views == [west, neither, east, neither, west]
 }

@@ -94,6 +94,9 @@ pub fn Story.runner_x(self) -> Int {
   // He has never been farther than the next hut.
   claim west_post <= result <= east_post
 
+  // His last run ends at his own hut, so even his walk home doesn't take him past the next one.
+  claim if @stage is :heir_coming | :farewell { result == west_post }
+
   // He gets there just when the time for a man of his age is up.
   claim if @stage == :carrying {
     (result == far_post(self)) == (@stage_ms >= @life.crossing_ms())
