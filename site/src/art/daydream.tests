@@ -80,3 +80,20 @@ test "from the first knot until he rests, the sky has his tally of clouds and no
 
   expect story.stage == :resting
 }
+
+// Says how far a place's figure goes eastward in a second as he stands still, and if it heaves.
+fn drift_on(errand: Size, place: Place) -> (Int, Bool) {
+  (scenery, figure) = (Scenery(), imagine(Life { errand }, :place(place)))
+  var story = Story(Life { errand })
+  play_until(edit story, :handing_over)
+  earlier = find_on_horizon(scenery, story, figure)[0]
+  play(edit story, 1000)
+  later = find_on_horizon(scenery, story, figure).min_by(corner => (corner.0 - earlier.0).abs())
+    else panic("the place has gone")
+  (later.0 - earlier.0, later.1 != earlier.1)
+}
+
+test "the sea is a terrace that moves, and Cusco stands still" {
+  expect drift_on(0, :sea) == (14, true)
+  expect drift_on(3, :cusco) == (0, false)
+}

@@ -1,4 +1,5 @@
 import ../rules/bundle { Subject, for_errand }
+import ../rules/calendar { season_at }
 import ../rules/flock { sky_height }
 import ../rules/helpers { picturing, play, play_until }
 import ../rules/life { Life }
@@ -6,6 +7,7 @@ import ../rules/sights { Thing, has_seen }
 import ../rules/story { Stage }
 import ./familiar_sprites { familiar_sprite }
 import ./helpers as art_helpers { count_patches, cropped, shows }
+import ./ink { Ink }
 import ./real_sprites { real_sprite }
 
 // Counts the clouds in a finished frame, knowing nothing of where they were put. A cloud is a patch
@@ -140,4 +142,60 @@ test "he's drawn on the near side of each hut, with open road between them" {
   neither = (false, false)
   east = (false, true)
   expect views == [west, neither, east, neither, west]
+}
+
+fn commonest_ink(picture: Picture) -> Ink? {
+  pixels = List.filled_by(
+    picture.width * picture.height,
+    i => picture.at(i % picture.width, i / picture.width),
+  )
+  Ink.all.max_by(ink => pixels.count(pixel => pixel == ink))
+}
+
+test "the pass goes through dawn, day, dusk and night, and its grass through the seasons" {
+  scenery = Scenery()
+  var story = Story(Life {})
+
+  // Each has a second of the story, and the colors of the lower sky and of a sunny hillside.
+  moments: List<(Int, Ink, Ink)> = [
+    (5, :berry, :moss), (15, :sky, :moss), (46, :earth, :earth), (55, :night, :slate),
+    (65, :berry, :moss), (85, :slate, :moss), (150, :sky, :maize), (200, :sky, :wool),
+    (270, :sky, :moss),
+  ]
+
+  for (second, sky_ink, grass_ink) in moments {
+    play(edit story, second * 1000 - story.clock_ms)
+    frame = draw_pass(scenery, story)
+    expect commonest_ink(cropped(frame, 0, 112, pass_width, 10)) == sky_ink
+    expect commonest_ink(cropped(frame, 0, 200, pass_width, 14)) == grass_ink
+  }
+}
+
+// Says whether an ink comes and goes on the bank under the road. While he stands still, nothing
+// moves there but the weather.
+fn flickers(frames: [Picture], ink: Ink) -> Bool {
+  any y in 252..pass_height {
+    any x in 0..pass_width {
+      frames.map(frame => frame.at(x, y) == ink) == [false, true, false]
+    }
+  }
+}
+
+test "rain falls in the rains, frost glints in the frosts, and the other seasons are clear" {
+  scenery = Scenery()
+  weather = [0, 1, 2, 3].map(errand => {
+    var story = Story(Life { errand }), frames = List<Picture>()
+    play_until(edit story, :handing_over)
+    for _ in 0..3 {
+      frames.push(draw_pass(scenery, story))
+      play(edit story, 700)
+    }
+
+    (season_at(story.clock_ms), flickers(frames, :sky), flickers(frames, :wool))
+  })
+
+  expect weather == [
+    (:sowing, false, false), (:rains, true, false), (:harvest, false, false),
+    (:frosts, false, true),
+  ]
 }
