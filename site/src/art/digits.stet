@@ -24,3 +24,13 @@ pub fn numeral(number: Int, ink: Ink) -> Picture {
 }
 
 expect numeral(40, :berry) == Picture.parse("r.r.rrr\nr.r.r.r\nrrr.r.r\n..r.r.r\n..r.rrr")
+
+expect numeral(1_235_689, :wool) == Picture.parse("""
+  .w..www.www.www.www.www.www
+  ww....w...w.w...w...w.w.w.w
+  .w..www.www.www.www.www.www
+  .w..w.....w...w.w.w.w.w...w
+  www.www.www.www.www.www.www
+  """)
+
+expect numeral(7, :wool) == Picture.parse("www\n..w\n..w\n..w\n..w")

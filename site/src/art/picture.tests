@@ -13,3 +13,10 @@ test "half a wash recolors every other pixel" {
 expect Picture.parse("r.\nyg").mirrored() == Picture.parse(".r\ngy")
 expect Picture.parse("r.\nyg").upended() == Picture.parse("yg\nr.")
 expect Picture.parse("r.").enlarged(2) == Picture.parse("rr..\nrr..")
+
+test "the eight inks reach a canvas as eight solid colors" {
+  var bytes = List.filled(32, u8(0))
+  Picture.parse("ksbw\nyreg").write_rgba(edit bytes)
+  expect bytes == Ink.all.flat_map(ink => [ink.red, ink.green, ink.blue, 255])
+  expect Set.of(Ink.all.map(ink => (ink.red, ink.green, ink.blue))).size == 8
+}

@@ -1,0 +1,56 @@
+import ../rules/helpers { picturing, play_until }
+import ../rules/life { Life }
+import ./digits { numeral }
+import ./helpers as art_helpers { count_patches, cropped, shows }
+import ./ink { unwashed }
+
+// Reads the knots of one ink on a cord as a visitor would, from the pixels between the dotted
+// lines.
+fn read_cord(frame: Picture, index: Int, ink: Ink) -> Int {
+  columns = List.filled_by(15, x => 27 + 35 * index + x)
+  [(100, 34, 58), (10, 58, 159), (1, 159, 222)].sum(((worth, top, bottom)) => {
+    bumps =
+      count_patches(1, bottom - top, (_, y) => columns.count(x => frame.at(x, top + y) == ink) > 3)
+    eye = Picture.parse("wwkkkww\nwwkkkww").recolored(:wool, ink)
+    is_figure_of_eight = shows(cropped(frame, columns[0], top, columns.size, bottom - top), eye)
+    worth * if is_figure_of_eight { bumps - 1 } else { bumps }
+  })
+}
+
+test "the close-up has each cord's own count, and the knots that he has felt turn white" {
+  set_time_limit(120s)
+  for errand in 0..42 {
+    (life, touched) = (Life { errand }, errand % 3)
+    cords = Story(life).bundle.cords
+    frame = draw_close_up(picturing(life, cords[touched].good))
+    for index, dye in [Ink.maize, Ink.berry, Ink.sky] {
+      expect read_cord(frame, index, if index == touched { :wool } else { dye })
+        == cords[index].count
+    }
+  }
+}
+
+test "the knots below his thumb keep their color until he reaches them" {
+  var story = Story(Life {})
+  play_until(edit story, :carrying)
+  for _ in 0..2 { story.touch(:crab) }
+  expect read_cord(draw_close_up(story), 2, :sky) == 26
+  for _ in 0..2 { story.touch(:crab) }
+  expect read_cord(draw_close_up(story), 2, :sky) == 6
+}
+
+test "the margin names the hundreds, the tens and the ones" {
+  frame = draw_close_up(picturing(Life {}, :fish))
+  for (worth, top) in [(100, 34), (10, 58), (1, 159)] {
+    var label = Picture(16, 5)
+    label.box(0, 0, 16, 5, :night)
+    label.paste(numeral(worth, :sky), 0, 0, unwashed)
+    expect cropped(frame, 4, top + 4, 16, 5) == label
+  }
+}
+
+test "a gift is shown close up" {
+  var story = picturing(Life { errand: 1 }, :jaguar)
+  play_until(edit story, :gift_given(:good(:jaguar)))
+  expect shows(draw_close_up(story), real_sprite(:good(:jaguar)).enlarged(5))
+}
