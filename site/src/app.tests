@@ -3,6 +3,7 @@ import test_tabs { BrowserTab, TestColor, becomes_true, css, open_blank_tab, wai
 with test_tabs
 
 const hurry = "Hurry to the next visitor"
+const with_fish = `{"errand":5,"keepsakes":[{"good":"fish"}]}`
 const wool = TestColor { r: 0xf8, g: 0xf0, b: 0xdc, a: 255 }
 
 // At this size, each pixel of a canvas is two of the screen's.
@@ -167,6 +168,47 @@ test "a second tab that's running behind takes up the gift, and doesn't save ove
   for either in [tab, other] { expect either.texts(css(".wall li")) == ["a dried fish"] }
 }
 
+test "a tab that never heard of another's gift takes it up, and doesn't save over it" {
+  set_time_limit(120s)
+  tab = tab_with_saved(`{"errand": 3}`)
+  tab.store(:local, "life", with_fish, is_heard: false)
+  tab.click(hurry)
+  expect becomes_true(30s, () => not tab.has_text(css(".dateline"), "aged 25."))
+  expect tab.stored(:local, "life") == with_fish
+  expect tab.texts(css(".wall li")) == ["a dried fish"]
+  expect tab.has_text(css(".dateline"), "aged 31.")
+}
+
+test "when two tabs are given different gifts at once, the one that was saved first stays" {
+  set_time_limit(120s)
+  (first, second) = (tab_with_saved(`{"errand": 4}`), tab_with_saved(`{"errand": 4}`))
+  wait(4s)
+  first.click("Feel the cord of fish")
+  second.click("Feel the cord of crabs")
+  for tab in [first, second] { tab.click(hurry) }
+  expect becomes_true(30s, () => [first, second].any(tab => tab.count(css(".wall li")) == 1))
+  gifts = first.texts(css(".wall li")) + second.texts(css(".wall li"))
+  wait(1s)
+  first.reload()
+  for tab in [first, second] {
+    expect gifts.all(gift => tab.texts(css(".wall li")) == [gift])
+  }
+}
+
+test "the story goes on, with its gifts, until the browser has room to save it" {
+  set_time_limit(120s)
+  tab = tab_with_saved(`{"errand": 4}`)
+  tab.set_storage_full(true)
+  hurry_until(tab, "leaves him a dried fish")
+  tab.click(hurry)
+  expect becomes_true(30s, () => tab.has_text(css(".dateline"), "aged 34."))
+  expect tab.texts(css(".wall li")) == ["a dried fish"]
+
+  tab.set_storage_full(false)
+  expect becomes_true(30s, () => tab.has_text(css(".dateline"), "aged 37."))
+  expect tab.stored(:local, "life") == `{"errand":7,"keepsakes":[{"good":"fish"}]}`
+}
+
 test "beginning again has to be confirmed, and outlasts a reload" {
   tab = tab_with_saved(`{"errand": 15}`)
   tab.click("Begin again")
@@ -182,6 +224,15 @@ test "beginning again has to be confirmed, and outlasts a reload" {
 test "a save that can't be read starts the story from the beginning" {
   tab = tab_with_saved(each("knots", `{"errand": -3}`, `{"errand": 2, "keepsakes": ["horse"]}`))
   expect tab.has_text(css(".dateline"), "Waman, aged 16.")
+}
+
+test "the first errand is saved, even over a save that can't be read" {
+  set_time_limit(120s)
+  tab = blank_tab()
+  tab.store(:local, "life", each(none, some("knots")))
+  tab.visit("/")
+  hurry_until(tab, "He gets his breath back")
+  expect tab.stored(:local, "life") == `{"errand":1,"keepsakes":[]}`
 }
 
 test "it fits a phone, with cords that are wide enough for a finger" {

@@ -62,10 +62,17 @@ fn play(ms: Int) {
   @story.advance(ms * @pace.pass_speed)
   @story.daydream(ms * @pace.thumb_speed)
   sound_changes_since(earlier)
-  if @story.life != earlier.life { @saved.set(@story.life) }
+  if @story.life != earlier.life { save_changes_since(earlier.life) }
 
   has_visitor = @story.stage is :traveler_coming(_) | :heir_coming
   if @pace == :hurried and has_visitor and @story.stage != earlier.stage { @pace = :steady }
+}
+
+// A tab that was frozen may have missed another's save. It follows that, and doesn't save over it.
+fn save_changes_since(earlier: Life) {
+  later = @story.life
+  @saved.change(newest => if newest == earlier { newest = copy later })
+  if @saved.value != later { resume() }
 }
 
 fn sound_changes_since(earlier: Story) {
