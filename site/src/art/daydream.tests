@@ -59,6 +59,44 @@ test "each cloud over the pass, and the horizon, has the shape that this runner 
   }
 }
 
+fn plain_cloud() -> Picture {
+  cloud = puff.condense(1, 0)
+  var drawing = Picture(figure_width, figure_height)
+  for y in 0..figure_height {
+    for x in 0..figure_width {
+      if cloud.at(x + 1, y + 1) == :wool { drawing.dot(x, y, :wool) }
+    }
+  }
+
+  drawing
+}
+
+fn first_cloud_has_shape_of(drawing: Picture, story: Story) -> Bool {
+  reading = story.reading else return false
+  spot = arrange(reading.cord.count, 1, story.clock_ms / beat_ms)[0]
+  var layer = Picture(pass_width, pass_height)
+  draw_count(edit layer, story)
+  has_shape_of(
+    drawing,
+    spot.zoom,
+    (x, y) => layer.at(spot.x + x, spot.y + y) is some(:wool | :maize | :sky),
+  )
+}
+
+test "a cloud is plain while he counts, then his guess, and the real thing only after the gift" {
+  (life, fish) = (Life { errand: 4 }, Subject.good(:fish))
+  real = imagine(Life { keepsakes: [fish] }, fish)
+  drawings = [plain_cloud(), collage(imagine(life, fish)), collage(real)]
+
+  var story = Story(life)
+  while (story.reading?.tally() else 0) == 0 { play(edit story, 100) }
+  expect drawings.map(drawing => first_cloud_has_shape_of(drawing, story)) == [true, false, false]
+  play_until(edit story, :gift_given(fish))
+  expect drawings.map(drawing => first_cloud_has_shape_of(drawing, story)) == [false, true, false]
+  play(edit story, 2000)
+  expect drawings.map(drawing => first_cloud_has_shape_of(drawing, story)) == [false, false, true]
+}
+
 test "from the first knot until he rests, the sky has his tally of clouds and no others" {
   set_time_limit(120s)
   (scenery, white) = (Scenery(), Picture.parse("w"))

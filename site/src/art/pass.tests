@@ -6,7 +6,7 @@ import ../rules/life { Life }
 import ../rules/sights { Thing, has_seen }
 import ../rules/story { Stage }
 import ./familiar_sprites { familiar_sprite }
-import ./helpers as art_helpers { count_patches, cropped, shows }
+import ./helpers as art_helpers { count_patches, cropped, has_shape_of, shows }
 import ./ink { Ink }
 import ./real_sprites { real_sprite }
 
@@ -79,6 +79,18 @@ test "a keepsake redraws its own part of the sky, and a new runner redraws it al
 
 fn shows_thing(frame: Picture, thing: Thing) -> Bool {
   sprite = familiar_sprite(thing)
+
+  // The moon is all one color, so unless the yellow has to stop at its edge, thatch would pass for
+  // it.
+  if thing == :moon {
+    moon = sprite.enlarged(2)
+    return any top in 0..sky_height {
+      any left in 0..pass_width {
+        has_shape_of(moon, 1, (x, y) => frame.at(left + x, top + y) == :maize)
+      }
+    }
+  }
+
   [sprite.outlined(), sprite.outlined().mirrored(), sprite.enlarged(2)].any(
     form => shows(frame, form)
   )
@@ -144,6 +156,17 @@ test "he's drawn on the near side of each hut, with open road between them" {
   expect views == [west, neither, east, neither, west]
 }
 
+test "he's drawn white-haired at the end, and his successor young and in another tunic" {
+  scenery = Scenery()
+  (errand, hair, hem) = each((13, "wwwww", "rrrrrrrr"), (14, "kkkkk", "gggggggg"))
+  var story = Story(Life { errand })
+  for stage in [Stage.carrying, :handing_over] {
+    play_until(edit story, stage)
+    runner = cropped(draw_pass(scenery, story), 230, 210, 20, 40)
+    expect shows(runner, Picture.parse("{hair}\nyyyyy")) and shows(runner, Picture.parse("k{hem}k"))
+  }
+}
+
 fn commonest_ink(picture: Picture) -> Ink? {
   pixels = List.filled_by(
     picture.width * picture.height,
@@ -169,6 +192,16 @@ test "the pass goes through dawn, day, dusk and night, and its grass through the
     expect commonest_ink(cropped(frame, 0, 112, pass_width, 10)) == sky_ink
     expect commonest_ink(cropped(frame, 0, 200, pass_width, 14)) == grass_ink
   }
+}
+
+test "the stars come out at night" {
+  var story = Story(Life {})
+  play(edit story, 52_000)
+  story.touch(:macaw)
+  story.daydream(look_up_ms)
+  frame = draw_pass(Scenery(), story)
+  expect count_patches(pass_width, sky_height, (x, y) => frame.at(x, y) is some(:sky | :maize))
+    > 100
 }
 
 // Says whether an ink comes and goes on the bank under the road. While he stands still, nothing

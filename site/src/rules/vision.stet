@@ -53,6 +53,9 @@ spec fn is_real(cloud: Figure?, subject: Subject) -> Bool {
 
 // How far the distant place has risen from behind the hills, from 0 to 1. It sinks as he rests.
 pub fn rise_of_place(story: Story) -> F64 {
+  spec has_settled = story.reading is some(felt) and felt.is_done and felt.idle_ms >= 2000
+  claim if has_settled and story.stage != :resting { result == 1.0 }
+
   reading = story.reading else return 0.0
   if not reading.is_done { return 0.0 }
   share_after(if story.stage == :resting { story.ms_left() } else { reading.idle_ms })
