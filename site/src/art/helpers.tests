@@ -36,7 +36,9 @@ pub fn shows(frame: Picture, sprite: Picture) -> Bool {
   (across, down) = (sprite.width / 2, sprite.height / 2)
   middle = sprite.at(across, down)
   any y in 0..frame.height {
-    any x in 0..frame.width { (middle is none or frame.at(x + across, y + down) == middle) and is_at(frame, sprite, x, y) }
+    any x in 0..frame.width {
+      (middle is none or frame.at(x + across, y + down) == middle) and is_at(frame, sprite, x, y)
+    }
   }
 }
 
@@ -60,7 +62,12 @@ pub fn collage(figure: Figure) -> Picture {
       }
       :real(subject) => {
         sprite = real_sprite(subject)
-        sheet.paste(sprite, (sheet.width - sprite.width) / 2, sheet.height - sprite.height, unwashed)
+        sheet.paste(
+          sprite,
+          (sheet.width - sprite.width) / 2,
+          sheet.height - sprite.height,
+          unwashed,
+        )
       }
     }
   }
