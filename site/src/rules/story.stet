@@ -181,6 +181,7 @@ pub fn Story.touch(edit self, good: Good) {
 pub fn Story.daydream(edit self, ms: Tick) {
   claim @life == old @life
   claim @stage == old @stage and @stage_ms == old @stage_ms and @runner_x() == old @runner_x()
+  claim @reading?.cord == (old @reading)?.cord
 
   if edit @reading is some(reading) { reading.advance(ms) }
   @gaze_ms = (@gaze_ms + if @reading is none { -ms } else { ms }).clamp(0, look_up_ms)
@@ -196,6 +197,10 @@ fn Story.note_count(edit self) {
 pub fn Story.advance(edit self, ms: Tick) {
   claim @clock_ms == old @clock_ms + ms
   claim @stage_ms == if @stage == old @stage { old @stage_ms + ms } else { 0 }
+  claim old @life.errand <= @life.errand <= old @life.errand + 1
+
+  // He keeps to the cord that was touched until the next trumpet.
+  claim if old @reading is some(reading) and @stage != :announced { @reading?.cord == reading.cord }
 
   // He hands the bundle over as soon as he has made the crossing and finished his count.
   claim if old @stage == :carrying {
