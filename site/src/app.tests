@@ -144,6 +144,18 @@ test "a traveler's fish corrects the sky, and it's still corrected after a reloa
   expect tab.color_at(css("#pass"), 246.0, 464.0) == wool
 }
 
+test "a gift outlasts a browser that's killed just afterward" {
+  set_time_limit(120s)
+  tab = tab_with_saved(`{"errand": 4}`)
+  on_disk = tab.stored(:local, "life")
+  hurry_until(tab, "leaves him a dried fish")
+
+  // A test can't kill the browser, so it does what that would: undoes the last minute of :local.
+  tab.store(:local, "life", on_disk, is_heard: false)
+  tab.reload()
+  expect tab.texts(css(".wall li")) == ["a dried fish"]
+}
+
 test "after his last errand, a younger runner makes something else of the same count" {
   set_time_limit(120s)
   tab = tab_with_saved(`{"errand": 13}`)
