@@ -144,16 +144,33 @@ test "a traveler's fish corrects the sky, and it's still corrected after a reloa
   expect tab.color_at(css("#pass"), 246.0, 464.0) == wool
 }
 
-test "a gift outlasts a browser that's killed just afterward" {
+test "an errand, a gift, a farewell and a fresh start each outlast a browser that's killed" {
   set_time_limit(120s)
-  tab = tab_with_saved(`{"errand": 4}`)
+  (errand, news, runner, wall) = each(
+    (3, some("He gets his breath back"), "Waman, aged 28.", ""),
+    (4, some("leaves him a dried fish"), "Waman, aged 31.", "a dried fish"),
+    (13, some("walks down to the village"), "Kusi, aged 16.", ""),
+    (15, none, "Waman, aged 16.", ""),
+  )
+
+  tab = tab_with_saved("\{\"errand\": {errand}}")
   on_disk = tab.stored(:local, "life")
-  hurry_until(tab, "leaves him a dried fish")
+  if news is some(words) {
+    hurry_until(tab, words)
+  } else {
+    tab.click("Begin again")
+    tab.click("Forget it all")
+  }
 
   // A test can't kill the browser, so it does what that would: undoes the last minute of :local.
+  for key in tab.stored_keys(:local) { tab.store(:local, key, none, is_heard: false) }
   tab.store(:local, "life", on_disk, is_heard: false)
-  tab.reload()
-  expect tab.texts(css(".wall li")) == ["a dried fish"]
+  tab.close()
+
+  reopened = blank_tab()
+  reopened.visit("/")
+  expect reopened.has_text(css(".dateline"), runner)
+  expect reopened.texts(css(".wall li")).join(", ") == wall
 }
 
 test "after his last errand, a younger runner makes something else of the same count" {
