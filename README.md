@@ -20,7 +20,7 @@ The proofs cover the story as values: the knots, the figures, the spots in the s
 | The knots are honest base-ten numbers. | A cord has as many hundreds, tens and ones as its count's digits, in that order. He feels those very knots, one at a time, on the cord that was touched. A finished reading comes to its count. | The drawing of the knots, which is read back for every count from 1 to 140, and from the close-ups of 42 bundles. The numerals, and that felt knots turn white. |
 | The clouds show that many things. | The layout gives one spot for each cloud that's asked for. All are in the sky, and no two touch, however they drift. He has looked up before he feels the first knot. | That one cloud is drawn for each thing counted so far, until they fade as he rests. That each finished figure is in one piece, and that looking up clears the ordinary clouds. |
 | He never pictures a shape that he hasn't seen. | Every piece of every figure, even one that a cloud is changing from, is one of his keepsakes or is on the lists of what's around him. The figure that fades at a farewell is the old man's, and is judged by what he saw. | That everything on those lists comes into view during each kind of runner's life. That each cloud has the shape of its pieces' drawings, and that no two shapes share a drawing. |
-| A real object corrects that part of his sky for good. | He pictures the real thing just when he has its keepsake, which changes no other figure. Travelers come and choose their gifts as is said below, and always leave them. Nothing else in the story adds a keepsake, and none is lost until his farewell at 55. | That the gift is drawn in his hands and on his wall. That keepsakes outlast a reload, a second tab, and a tab that missed a save. |
+| A real object corrects that part of his sky for good. | He pictures the real thing just when he has its keepsake, which changes no other figure. Travelers come and choose their gifts as is said below, and always leave them. Nothing else in the story adds a keepsake, and none is lost until his farewell at 55. | That the gift is drawn in his hands and on his wall. That keepsakes outlast a reload, a second tab, a tab that missed a save, and a simulated crash. |
 | He has never been farther than the next hut. | His position is always between his two posts. His last run ends at the one by his own hut. | That he's drawn there, with a hut just beyond each post. |
 | He slows, until a younger runner brings different clouds. | After the same time on the road an older man is never ahead, and he's still running when a younger one arrives. Each errand ages him. He's replaced at 55 and at no other age, by a boy of 16 from another kind of home, who guesses everything differently. | That the page keeps the story's clock going, that he's drawn older, and that the sky is redrawn. |
 | The pass goes through dawns, rains and frosts, and the sea moves. | | The sky and the grass by hour and season, the stars, rain and frost each in its own season, and the sea's drift and swell. |
@@ -35,7 +35,7 @@ There are eight colors because a picture's pixels are of a type that has eight c
 - Travelers come at 19, 28, 40 and 49. The one at 40 brings the place that the bundle came from, and the others bring the thing that he counted last. If he has that keepsake already, they bring the other of the two. If he has both, nobody comes.
 - "For good" means for his life. He takes his keepsakes home, and leaves the newest to the next runner.
 - The runners are a herder's, a weaver's and a fowler's son in turn, so the fourth guesses as the first did.
-- A reload goes back to the trumpet of the errand that he was on. If the device asks for less motion, the page opens paused.
+- A reload or a crash goes back to the trumpet of the errand that he was on. If the device asks for less motion, the page opens paused.
 - Tabs share one life. When one saves, the others take it up, and one that missed the save does so when its own errand ends. A browser has no lock on this storage, so if two tabs save within a few milliseconds, only one save is kept.
 - The way of knotting numbers is real. The messages, the people and the guesses are invented.
 

@@ -21,10 +21,12 @@ fn tab_with_first_bundle() -> BrowserTab {
   tab
 }
 
-fn tab_with_saved(life: Str) -> BrowserTab {
+// A test can reach the :unsent area only while the page is open.
+fn tab_with_saved(life: Str?) -> BrowserTab {
   tab = blank_tab()
-  tab.store(:local, "life", life)
   tab.visit("/")
+  tab.store(:unsent, "life", life, is_heard: false)
+  tab.reload()
   tab
 }
 
@@ -173,6 +175,22 @@ test "an errand, a gift, a farewell and a fresh start each outlast a browser tha
   expect reopened.texts(css(".wall li")).join(", ") == wall
 }
 
+test "a life that an earlier version saved goes on, until it's forgotten" {
+  set_time_limit(120s)
+  tab = blank_tab()
+  tab.store(:local, "life", with_fish)
+  tab.visit("/")
+  expect tab.has_text(css(".dateline"), "Waman, aged 31.")
+  hurry_until(tab, "He gets his breath back")
+  tab.reload()
+  expect tab.has_text(css(".dateline"), "Waman, aged 34.")
+  expect tab.texts(css(".wall li")) == ["a dried fish"]
+
+  tab.click("Begin again")
+  tab.click("Forget it all")
+  expect tab.stored(:local, "life") == `{"errand":0,"keepsakes":[]}`
+}
+
 test "after his last errand, a younger runner makes something else of the same count" {
   set_time_limit(120s)
   tab = tab_with_saved(`{"errand": 13}`)
@@ -200,10 +218,10 @@ test "a second tab that's running behind takes up the gift, and doesn't save ove
 test "a tab that never heard of another's gift takes it up, and doesn't save over it" {
   set_time_limit(120s)
   tab = tab_with_saved(`{"errand": 3}`)
-  tab.store(:local, "life", with_fish, is_heard: false)
+  tab.store(:unsent, "life", with_fish, is_heard: false)
   tab.click(hurry)
   expect becomes_true(30s, () => not tab.has_text(css(".dateline"), "aged 25."))
-  expect tab.stored(:local, "life") == with_fish
+  expect tab.stored(:unsent, "life") == with_fish
   expect tab.texts(css(".wall li")) == ["a dried fish"]
   expect tab.has_text(css(".dateline"), "aged 31.")
 }
@@ -235,7 +253,7 @@ test "the story goes on, with its gifts, until the browser has room to save it" 
 
   tab.set_storage_full(false)
   expect becomes_true(30s, () => tab.has_text(css(".dateline"), "aged 37."))
-  expect tab.stored(:local, "life") == `{"errand":7,"keepsakes":[{"good":"fish"}]}`
+  expect tab.stored(:unsent, "life") == `{"errand":7,"keepsakes":[{"good":"fish"}]}`
 }
 
 test "beginning again has to be confirmed, and outlasts a reload" {
@@ -257,11 +275,9 @@ test "a save that can't be read starts the story from the beginning" {
 
 test "the first errand is saved, even over a save that can't be read" {
   set_time_limit(120s)
-  tab = blank_tab()
-  tab.store(:local, "life", each(none, some("knots")))
-  tab.visit("/")
+  tab = tab_with_saved(each(none, some("knots")))
   hurry_until(tab, "He gets his breath back")
-  expect tab.stored(:local, "life") == `{"errand":1,"keepsakes":[]}`
+  expect tab.stored(:unsent, "life") == `{"errand":1,"keepsakes":[]}`
 }
 
 test "it fits a phone, with cords that are wide enough for a finger" {

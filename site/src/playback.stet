@@ -19,8 +19,12 @@ pub table Pace | pass_speed: Int | thumb_speed: Int {
   hurried      | 8               | 8
 }
 
-// Tabs follow each other, so that one which is behind can't save over a gift.
-live saved = storage.slot("life", Life {}, on.outside_change: resume())
+// Earlier versions of the page saved here. It stands in until this one has saved something.
+live older_save = storage.slot("life", Life {})
+
+// Only the :unsent area outlasts a crash. Tabs follow each other, so that one which is behind can't
+// save over a gift.
+live saved = storage.slot("life", @older_save.value, area: :unsent, on.outside_change: resume())
 
 pub var story = Story(@saved.value)
 
@@ -54,6 +58,7 @@ fn start(life: Life) {
 
 pub fn begin_again() {
   @saved.set(Life {})
+  @older_save.set(Life {})
   start(Life {})
 }
 
