@@ -80,6 +80,19 @@ test "touching a cord again hurries him, and touching another drops the count" {
   expect tab.texts(css(".news")) == ["There are two more cords to feel."]
 }
 
+test "one hurrying touch too many doesn't wipe out the forty fish" {
+  tab = tab_with_first_bundle()
+  target = each("Feel the cord of fish", css("#pass"))
+
+  // One touch starts him, four reach the knots, and the sixth finds the end of the cord.
+  for _ in 0..7 {
+    tab.click(target)
+    wait(250ms)
+  }
+
+  expect tab.texts(css("#count h2")) == ["40 fish"]
+}
+
 test "a trumpet comes first, and there's no cord to feel until the bundle arrives" {
   tab = blank_tab()
   tab.visit("/")
