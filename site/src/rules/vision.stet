@@ -1,5 +1,5 @@
 // What's in the sky at this point in the story.
-import ./bundle { Subject }
+import ./bundle { Good, Subject }
 import ./guesses { Figure, Piece }
 import ./imagination { imagine }
 import ./life { Life }
@@ -49,6 +49,24 @@ spec fn is_known_to(life: Life, cloud: Figure?) -> Bool {
 
 spec fn is_real(cloud: Figure?, subject: Subject) -> Bool {
   cloud is some(figure) and figure.pieces == [Piece { shape: :real(subject) }]
+}
+
+// Until a count's clouds have taken shape, touching its cord or the pass never sets it back.
+pub proof fn hurrying_never_undoes_a_count(story: Story, subject: Subject, good: Good) {
+  spec change = change_in(story, subject)
+  spec is_forming = change.to is none or change.share < 1.0
+  spec is_hurrying = good == story.cord_at_hand() or story.reading?.cord.good == good
+  claim if story.reading is some(earlier) and is_forming and is_hurrying {
+    having_touched(story, good).reading is some(later)
+      and later.cord == earlier.cord
+      and later.felt >= earlier.felt
+      and (later == earlier or not earlier.is_done)
+  }
+}
+
+fn having_touched(take story: Story, good: Good) -> Story {
+  story.touch(good)
+  story
 }
 
 // How far the distant place has risen from behind the hills, from 0 to 1. It sinks as he rests.
