@@ -304,6 +304,7 @@ test "touching the pass itself goes through the cords in turn" {
   tab = tab_with_first_bundle()
   for _ in 0..6 { tab.click(css("#pass")) }
   expect tab.texts(css("#count h2")) == ["40 fish"]
+  wait(2s)
   for _ in 0..5 { tab.click(css("#pass")) }
   expect tab.texts(css("#count h2")) == ["3 rafts"]
 }

@@ -5,6 +5,9 @@ import ./knots { Knot, tie, total }
 // How long his thumb takes to reach the next knot, or the end of the cord.
 pub const slide_ms = 600
 
+// How long a cloud takes to change its shape.
+pub const change_ms = 1200
+
 // After this a finished reading stops changing, so that a paused page has nothing to repaint.
 const settled_ms = 5000
 
@@ -36,6 +39,8 @@ pub fn Reading.tally(self) -> Int {
 
   total(@knots[..@felt])
 }
+
+pub fn Reading.has_taken_shape(self) -> Bool { @is_done and @idle_ms >= change_ms }
 
 // Moves his thumb to the next knot. Only at the cord's end does he know that there are no more.
 pub fn Reading.feel_next(edit self) {

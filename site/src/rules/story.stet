@@ -146,15 +146,18 @@ pub fn Story.life_on_show(self) -> Life {
   if @stage is :gift_given(_) { @bearer } else { @life }
 }
 
-// Returns the cord that he's counting, or else the one after the last that he felt.
+// Returns the cord that he's feeling, and once its clouds have taken shape, the one after it.
 pub fn Story.cord_at_hand(self) -> Good {
-  last = @bundle.cords.find_where(cord => @reading?.cord == cord) else return @bundle.cords[0].good
-  @bundle.cords[if @is_counting() { last } else { (last + 1) % @bundle.cords.size }].good
+  reading = @reading else return @bundle.cords[0].good
+  if not reading.has_taken_shape() { return reading.cord.good }
+  last = @bundle.cords.find(reading.cord) else panic("his cord isn't in the bundle")
+  @bundle.cords[(last + 1) % @bundle.cords.size].good
 }
 
 pub fn Story.is_counting(self) -> Bool { @reading is some(reading) and not reading.is_done }
 
-// Starts down a cord, or hurries on to its next knot if he's already counting it.
+// Starts down a cord, or hurries on to its next knot if he's already counting it. A touch that
+// comes just too late to hurry him does nothing.
 pub fn Story.touch(edit self, good: Good) {
   claim @life == old @life
   claim @stage == old @stage and @stage_ms == old @stage_ms and @runner_x() == old @runner_x()
@@ -165,7 +168,9 @@ pub fn Story.touch(edit self, good: Good) {
 
   if @stage != :carrying { return }
   cord = @bundle.cords.first_where(cord => cord.good == good) else return
-  if edit @reading is some(reading) and reading.cord == cord and not reading.is_done {
+  if edit @reading is some(reading)
+      and reading.cord.good == good
+      and not reading.has_taken_shape() {
     reading.feel_next()
 
     // The ordinary clouds have to be gone before the first counted one appears.

@@ -29,6 +29,19 @@ test "a second touch hurries the count, and touching another cord starts afresh"
   expect story.reading?.cord.good == :raft
 }
 
+test "a cord can be counted again as soon as its clouds have taken shape" {
+  var story = Story(Life {})
+  play_until(edit story, :carrying)
+  for _ in 0..6 { story.touch(:fish) }
+  story.daydream(1199)
+  story.touch(:fish)
+  expect story.reading?.tally() == 40 and story.cord_at_hand() == :fish
+  story.daydream(1)
+  expect story.cord_at_hand() == :raft
+  story.touch(:fish)
+  expect story.reading?.tally() == 0
+}
+
 test "he finishes a count before he hands the bundle over" {
   var story = Story(Life {})
   play_until(edit story, :carrying)

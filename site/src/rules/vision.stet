@@ -3,10 +3,9 @@ import ./bundle { Good, Subject }
 import ./guesses { Figure, Piece }
 import ./imagination { imagine }
 import ./life { Life }
+import ./reading { change_ms }
 import ./sights { has_seen }
 import ./story { Story }
-
-const change_ms = 1200
 
 // A cloud that's on its way from one figure to another, where none is a plain cloud.
 pub data Change { from: Figure? = none, to: Figure? = none, share: F64 = 1.0 }
@@ -62,6 +61,8 @@ pub proof fn hurrying_never_undoes_a_count(story: Story, subject: Subject, good:
       and later.felt >= earlier.felt
       and (later == earlier or not earlier.is_done)
   }
+
+  prove if story.stage == :carrying and story.reading?.has_taken_shape() == true { not is_forming }
 }
 
 fn having_touched(take story: Story, good: Good) -> Story {
@@ -86,4 +87,8 @@ pub fn solidity(story: Story) -> F64 {
   if story.stage == :resting { share_after(story.ms_left()) } else { 1.0 }
 }
 
-fn share_after(ms: Int) -> F64 { F64(min(ms, change_ms)) / F64(change_ms) }
+fn share_after(ms: Int) -> F64 {
+  claim if ms >= change_ms { result == 1.0 }
+
+  F64(min(ms, change_ms)) / F64(change_ms)
+}
