@@ -1,10 +1,12 @@
 import widgets/dialog
-import ./audio
+import ./audio { BrowserSpeaker, Speaker }
 import ./captions { Captions }
 import ./playback
 import ./rules/narration
 import ./stage { Stage }
 import ./wall { Wall }
+
+with Speaker = BrowserSpeaker {}
 
 claim before playback.begin_again() { dialog.confirm returned true }
 

@@ -1,4 +1,5 @@
 import test_tabs { BrowserTab, TestColor, becomes_true, css, open_blank_tab, wait }
+import ./rules/cues { Cue }
 
 with test_tabs
 
@@ -317,6 +318,22 @@ test "the sound is off until it's asked for, and a count goes on as usual with i
   tab.click("Feel the cord of rafts")
   wait(4s)
   expect tab.texts(css("#count h2")) == ["3 rafts"]
+}
+
+type Listener {}
+
+Listener is Speaker {
+  fn play(self, _cue: Cue) {}
+}
+
+test "with the sound on, each knot is heard, and then the vision" with Speaker = Listener {} {
+  tab = tab_with_first_bundle()
+  expect Speaker.play.calls.is_empty()
+  tab.click("Sound")
+  for _ in 0..2 { tab.click("Feel the cord of rafts") }
+  wait(4s)
+  expect Speaker.play.calls.map(call => call.args.cue)
+    == [:trumpet, :knot(:one), :knot(:one), :knot(:one), :vision]
 }
 
 test "nothing breaks under random clicks and reloads" {

@@ -27,16 +27,28 @@ table notes_for(cue: Cue) -> List<Note> {
   :farewell       => tune([659.0, 587.0, 523.0, 440.0, 392.0, 440.0], 0.55)
 }
 
-// A browser allows sound only after a click, so the context is made here.
 pub fn toggle() {
-  if @context is none and window.supports("AudioContext") { @context = AudioContext() }
   @is_on = not @is_on
   play(:trumpet)
 }
 
 pub fn play(cue: Cue) {
-  if @is_on and @context is some(context) {
-    for note in notes_for(cue) { blow(context, note) }
+  if @is_on { Speaker.play(cue) }
+}
+
+// This is a port so that a test can listen.
+pub port Speaker {
+  play(cue: Cue)
+}
+
+pub data BrowserSpeaker {}
+
+pub BrowserSpeaker is Speaker {
+  // A browser allows sound only after a click, so the context waits for the first cue.
+  fn play(self, cue: Cue) {
+    if audio.context is none and window.supports("AudioContext") { audio.context = AudioContext() }
+    output = audio.context else return
+    for note in notes_for(cue) { blow(output, note) }
   }
 }
 
