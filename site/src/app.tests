@@ -326,14 +326,36 @@ Listener is Speaker {
   fn play(self, _cue: Cue) {}
 }
 
+fn heard() -> List<Cue> { Speaker.play.calls.map(call => call.args.cue) }
+
 test "with the sound on, each knot is heard, and then the vision" with Speaker = Listener {} {
   tab = tab_with_first_bundle()
-  expect Speaker.play.calls.is_empty()
+  expect heard() == []
   tab.click("Sound")
   for _ in 0..2 { tab.click("Feel the cord of rafts") }
   wait(4s)
-  expect Speaker.play.calls.map(call => call.args.cue)
-    == [:trumpet, :knot(:one), :knot(:one), :knot(:one), :vision]
+  expect heard() == [:trumpet, :knot(:one), :knot(:one), :knot(:one), :vision]
+}
+
+test "a trumpet sounds after Begin again, or after another tab's save" with Speaker = Listener {} {
+  tab = tab_with_first_bundle()
+  tab.click("Sound")
+  expect heard() == [:trumpet]
+  if each(true, false) {
+    tab.click("Begin again")
+    tab.click("Forget it all")
+  } else {
+    // It waits until the tab is in view.
+    tab.hide()
+    tab.store(:unsent, "life", with_fish)
+    wait(1s)
+    expect heard() == [:trumpet]
+    tab.show()
+  }
+
+  wait(2s)
+  expect tab.has_text(css(".news"), "A shell trumpet!")
+  expect heard() == [:trumpet, :trumpet]
 }
 
 test "nothing breaks under random clicks and reloads" {
