@@ -1,7 +1,7 @@
 import ./helpers { play }
 import ./life { Life }
 
-test "each knot sounds once, and a trumpet announces the next runner" {
+test "each knot sounds once, and a trumpet announces each runner" {
   var story = Story(Life {}), heard = List<Cue>()
   for _ in 0..450 {
     earlier = story
@@ -9,5 +9,5 @@ test "each knot sounds once, and a trumpet announces the next runner" {
     if cue_between(earlier, story) is some(cue) { heard.push(cue) }
   }
 
-  expect heard == [:knot(:ten), :knot(:ten), :knot(:ten), :knot(:ten), :vision, :trumpet]
+  expect heard == [:trumpet, :knot(:ten), :knot(:ten), :knot(:ten), :knot(:ten), :vision, :trumpet]
 }

@@ -184,7 +184,7 @@ pub fn Story.touch(edit self, good: Good) {
 
 // Moves his thumb and his eyes. They go on even while the pass is paused.
 pub fn Story.daydream(edit self, ms: Tick) {
-  claim @life == old @life
+  claim @life == old @life and @clock_ms == old @clock_ms
   claim @stage == old @stage and @stage_ms == old @stage_ms and @runner_x() == old @runner_x()
   claim @reading?.cord == (old @reading)?.cord
 
