@@ -324,6 +324,7 @@ type Listener {}
 
 Listener is Speaker {
   fn play(self, _cue: Cue) {}
+  fn hush(self) {}
 }
 
 fn heard() -> List<Cue> { Speaker.play.calls.map(call => call.args.cue) }
@@ -356,6 +357,17 @@ test "a trumpet sounds after Begin again, or after another tab's save" with Spea
   wait(2s)
   expect tab.has_text(css(".news"), "A shell trumpet!")
   expect heard() == [:trumpet, :trumpet]
+}
+
+test "turning the sound off cuts the trumpet short" with Speaker = Listener {} {
+  tab = tab_with_first_bundle()
+  tab.click("Sound")
+  expect Speaker.hush.calls.size == 0
+  tab.click("Sound")
+  expect Speaker.hush.calls.size == 1
+  tab.click("Feel the cord of rafts")
+  wait(4s)
+  expect heard() == [:trumpet]
 }
 
 test "nothing breaks under random clicks and reloads" {

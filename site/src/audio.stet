@@ -39,6 +39,9 @@ pub fn play(cue: Cue) {
 // This is a port so that a test can listen.
 pub port Speaker {
   play(cue: Cue)
+
+  // Cuts off every note, even those that have yet to start.
+  hush()
 }
 
 pub data BrowserSpeaker {}
@@ -50,6 +53,8 @@ pub BrowserSpeaker is Speaker {
     output = audio.context else return
     for note in notes_for(cue) { blow(output, note) }
   }
+
+  fn hush(self) {}
 }
 
 // A blown note starts a little flat, and rises to its pitch as the breath builds.
