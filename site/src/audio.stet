@@ -8,6 +8,9 @@ data Note { pitch: F64, delay: F64 = 0.0, length: F64 = 0.25, attack: F64 = 0.00
 var context: AudioContext? = none
 pub var is_on = false
 
+// Every note goes through this, so that they can all be cut off at once.
+var outlet: GainNode? = none
+
 fn tune(pitches: [F64], beat: F64) -> List<Note> {
   List.filled_by(pitches.size, i => Note {
     pitch: pitches[i],
@@ -29,7 +32,7 @@ table notes_for(cue: Cue) -> List<Note> {
 
 pub fn toggle() {
   @is_on = not @is_on
-  play(:trumpet)
+  if @is_on { Speaker.play(:trumpet) } else { Speaker.hush() }
 }
 
 pub fn play(cue: Cue) {
@@ -47,18 +50,26 @@ pub port Speaker {
 pub data BrowserSpeaker {}
 
 pub BrowserSpeaker is Speaker {
-  // A browser allows sound only after a click, so the context waits for the first cue.
-  fn play(self, cue: Cue) {
-    if audio.context is none and window.supports("AudioContext") { audio.context = AudioContext() }
-    output = audio.context else return
-    for note in notes_for(cue) { blow(output, note) }
-  }
+  fn play(self, cue: Cue) { play_notes(notes_for(cue)) }
 
-  fn hush(self) {}
+  fn hush(self) {
+    if audio.outlet is some(outlet) { outlet.disconnect() }
+    audio.outlet = none
+  }
+}
+
+// A browser allows sound only after a click, so the context waits for the first cue.
+fn play_notes(notes: [Note]) {
+  if @context is none and window.supports("AudioContext") { @context = AudioContext() }
+  output = @context else return
+  mixer = @outlet else GainNode(output)
+  mixer.connect(output.destination)
+  @outlet = mixer
+  for note in notes { blow(output, mixer, note) }
 }
 
 // A blown note starts a little flat, and rises to its pitch as the breath builds.
-fn blow(output: AudioContext, note: Note) {
+fn blow(output: AudioContext, mixer: GainNode, note: Note) {
   start = output.current_time + note.delay
   tone = OscillatorNode(output, type: :triangle)
   tone.frequency.set_value_at_time(note.pitch * 0.92, start)
@@ -71,7 +82,7 @@ fn blow(output: AudioContext, note: Note) {
   volume.gain.exponential_ramp_to_value_at_time(0.001, start + note.length)
 
   tone.connect(volume)
-  volume.connect(output.destination)
+  volume.connect(mixer)
   tone.start(start)
   tone.stop(start + note.length)
 }
