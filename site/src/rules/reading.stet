@@ -56,7 +56,23 @@ pub fn Reading.advance(edit self, ms: Int) {
   // However long a frame takes, he neither skips a knot nor goes back over one.
   claim @cord == old @cord and old @felt <= @felt <= old @felt + 1
   claim if old @is_done { @is_done }
+  claim keeps_pace(old self, self, ms)
 
   @idle_ms = min(@idle_ms + ms, settled_ms)
   if @idle_ms >= slide_ms { @feel_next() }
+}
+
+// How many times his thumb has stopped: once on each knot, and once at the end of the cord.
+pub spec fn stops_made(reading: Reading) -> Int {
+  reading.felt + if reading.is_done { 1 } else { 0 }
+}
+
+// His thumb makes its next stop just when the time for that is up, so every count comes to an end.
+pub spec fn keeps_pace(earlier: Reading, later: Reading, ms: Int) -> Bool {
+  if earlier.is_done { return later.is_done }
+  if earlier.idle_ms + ms >= slide_ms {
+    stops_made(later) == stops_made(earlier) + 1 and later.idle_ms == 0
+  } else {
+    stops_made(later) == stops_made(earlier) and later.idle_ms == earlier.idle_ms + ms
+  }
 }

@@ -2,7 +2,7 @@
 import ./bundle { Bundle, Good, Subject }
 import ./calendar { day_ms }
 import ./life { Life }
-import ./reading { Reading }
+import ./reading { Reading, keeps_pace, stops_made }
 
 // Where he stands outside each of the two huts.
 pub const west_post = 240
@@ -166,6 +166,16 @@ pub fn Story.touch(edit self, good: Good) {
     @reading is some(reading) and reading.cord.good == good
   }
 
+  // A touch moves him on by just one knot. Any other count that it changes starts from the top.
+  spec is_hurrying = old @is_counting() and (old @reading)?.cord.good == good
+  claim if @reading is some(later) {
+    if is_hurrying and old @reading is some(earlier) {
+      stops_made(later) == stops_made(earlier) + 1
+    } else {
+      @reading == old @reading or stops_made(later) == 0
+    }
+  }
+
   if @stage != :carrying { return }
   cord = @bundle.cords.first_where(cord => cord.good == good) else return
   if edit @reading is some(reading)
@@ -187,6 +197,9 @@ pub fn Story.daydream(edit self, ms: Tick) {
   claim @life == old @life and @clock_ms == old @clock_ms
   claim @stage == old @stage and @stage_ms == old @stage_ms and @runner_x() == old @runner_x()
   claim @reading?.cord == (old @reading)?.cord
+  claim if old @reading is some(earlier) {
+    @reading is some(later) and keeps_pace(earlier, later, ms)
+  }
 
   if edit @reading is some(reading) { reading.advance(ms) }
   @gaze_ms = (@gaze_ms + if @reading is none { -ms } else { ms }).clamp(0, look_up_ms)
@@ -205,7 +218,8 @@ pub fn Story.advance(edit self, ms: Tick) {
   claim old @life.errand <= @life.errand <= old @life.errand + 1
 
   // He keeps to the cord that was touched until the next trumpet.
-  claim if old @reading is some(reading) and @stage != :announced { @reading?.cord == reading.cord }
+  claim if old @reading is some(reading) and @stage != :announced { @reading == reading }
+  claim if old @reading is none and @reading is some(reading) { stops_made(reading) == 0 }
 
   // He hands the bundle over as soon as he has made the crossing and finished his count.
   claim if old @stage == :carrying {
@@ -232,7 +246,8 @@ pub fn Story.advance(edit self, ms: Tick) {
   // Who comes once the bundle has gone on.
   claim if old @stage == :handing_over and @stage != old @stage { @stage == visit_due(old self) }
 
-  // Only a count keeps the story waiting.
+  // No stage is cut short, and only a count keeps the story waiting.
+  claim if old @ms_left() > ms { @stage == old @stage }
   claim if old @ms_left() <= ms and not @is_counting() { @stage != old @stage }
 
   // A traveler never goes by without leaving the gift.
