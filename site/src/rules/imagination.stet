@@ -39,6 +39,20 @@ pub proof fn another_home_brings_different_clouds(elder: Life, younger: Life, su
   claim imagine(elder, subject).pieces != imagine(younger, subject).pieces
 }
 
+// Moving a piece isn't enough. One of the two guesses has a thing in it that the other lacks.
+pub proof fn another_home_guesses_with_other_things(one: Home, other: Home, subject: Subject) {
+  require one != other
+
+  spec (first, second) = (guess(one, subject), guess(other, subject))
+  claim has_more_than(first, second) or has_more_than(second, first)
+}
+
+spec fn has_more_than(figure: Figure, other: Figure) -> Bool {
+  any piece in figure.pieces {
+    every theirs in other.pieces { theirs.shape != piece.shape }
+  }
+}
+
 test "to Waman, fish are llamas with fins, and the sea is a terrace" {
   fish = imagine(Life {}, :good(:fish)).pieces.map(piece => piece.shape)
   expect fish == [:familiar(:llama), :familiar(:leaf), :familiar(:leaf), :familiar(:leaf)]
