@@ -10,6 +10,9 @@ with Speaker = BrowserSpeaker {}
 
 claim before playback.begin_again() { dialog.confirm returned true }
 
+// Nothing else can erase his life behind that question's back.
+claim never uses Storage.set except [playback.begin_again, playback.save_changes_since]
+
 action ask_to_begin_again() {
   skip if running
 
