@@ -11,21 +11,27 @@ An Inca relay runner spends his years on one mountain pass, and pictures in the 
 
 **Pause** stops the pass, but not the counting. **Hurry to the next visitor** runs on to the next traveler, or to the boy who takes his place. A life lasts about a quarter of an hour without it. **Sound** is off until you ask for it. The browser remembers his age and keepsakes until you **Begin again**.
 
+## Questions for the owner
+
+- **Does "for good" end with his life?** It does here: at 55 he takes all but his newest keepsake home, even if the page was only left running. The wall could be handed down whole, but then each new runner would have fewer clouds of his own.
+- **Are three kinds of runner enough?** Each guesses differently from the man before him, but the fourth guesses as the first did. Another kind needs 16 more guesses.
+- **If two tabs get different gifts in the same few milliseconds, should both be kept?** One is kept here, and both tabs show it. Keeping both would mean that one traveler left two things.
+
 ## The rules that it keeps
 
 The proofs cover the story as values: the knots, the figures, the spots in the sky, and where he is. They stop before any pixel is drawn or anything is saved, and they don't rule out a panic. Tests take over from there, mostly by reading back the pictures that the page paints.
 
 | Rule | Proved | Only tested |
 |-|-|-|
-| The knots are honest base-ten numbers. | A cord has as many hundreds, tens and ones as its count's digits, in that order. He feels those very knots, one at a time, on the cord that was touched. A finished reading comes to its count. | The drawing of the knots, which is read back for every count from 1 to 140, and from the close-ups of 42 bundles. The numerals, and that felt knots turn white. |
+| The knots are honest base-ten numbers. | A cord has as many hundreds, tens and ones as its count's digits, in that order. He feels those very knots, one at a time, on the cord that was touched: a touch moves him on by one, and so does each wait, until the cord ends. A finished reading comes to its count. | The drawing of the knots, which is read back for every count from 1 to 140, and from the close-ups of 42 bundles. The numerals, and that felt knots turn white. |
 | The clouds show that many things. | The layout gives one spot for each cloud that's asked for. All are in the sky, and no two touch, however they drift. He has looked up before he feels the first knot. Until they have taken shape, touching their cord or the pass never sets the count back. | That one cloud is drawn for each thing counted so far, until they fade as he rests. That each finished figure is in one piece, and that looking up clears the ordinary clouds. |
 | He never pictures a shape that he hasn't seen. | Every piece of every figure, even one that a cloud is changing from, is one of his keepsakes or is on the lists of what's around him. The figure that fades at a farewell is the old man's, and is judged by what he saw. | That everything on those lists comes into view during each kind of runner's life. That each cloud has the shape of its pieces' drawings, and that no two shapes share a drawing. |
 | A real object corrects that part of his sky for good. | He pictures the real thing just when he has its keepsake, which changes no other figure. Travelers come and choose their gifts as is said below, and always leave them. Nothing else in the story adds a keepsake, and none is lost until his farewell at 55. | That the gift is drawn in his hands and on his wall. That keepsakes outlast a reload, a second tab, a tab that missed a save, and a simulated crash. |
-| He has never been farther than the next hut. | His position is always between his two posts. His last run ends at the one by his own hut. | That he's drawn there, with a hut just beyond each post. |
-| He slows, until a younger runner brings different clouds. | After the same time on the road an older man is never ahead, and he's still running when a younger one arrives. Each errand ages him. He's replaced at 55 and at no other age, by a boy of 16 from another kind of home, who guesses everything differently. | That the page keeps the story's clock going, that he's drawn older, and that the sky is redrawn. |
+| He has never been farther than the next hut. | While he serves, his position is always between his two posts. His last run ends at the one by his own hut. | That he's drawn there, with a hut just beyond each post. |
+| He slows, until a younger runner brings different clouds. | After the same time on the road an older man is never ahead, and he's still running when a younger one arrives. Each errand ages him. He's replaced at 55 and at no other age, by a boy of 16 from another kind of home, whose every guess is made from a different set of things. | That the page keeps the story's clock going, that he's drawn older, and that the sky is redrawn. |
 | The pass goes through dawns, rains and frosts, and the sea moves. | | The sky and the grass by hour and season, the stars, rain and frost each in its own season, and the sea's drift and swell. |
 
-There are eight colors because a picture's pixels are of a type that has eight cases, and it's tested that each is written for the canvas as its own color. It's also proved that Begin again happens only after a yes. Which moments make a sound is tested, but nobody has listened to the sounds. Nothing but an eye checks that a drawing looks like the thing that it's named for.
+There are eight colors because a picture's pixels are of a type that has eight cases, and it's tested that each is written for the canvas as its own color. It's also proved that Begin again happens only after a yes, and that only it and the story's own saving write the save. Which moments make a sound is tested, and so is that turning it off hushes the speaker. No test goes past the speaker to the notes themselves, and nobody has listened to them. Nothing but an eye checks that a drawing looks like the thing that it's named for.
 
 ## Where the brief was silent
 
@@ -33,10 +39,11 @@ There are eight colors because a picture's pixels are of a type that has eight c
 - The distant place is a tinted bank of cloud along the horizon. It isn't part of the count.
 - We see one errand in every three years, from when he's 16 until he's 55. A day lasts a minute, and each dawn is the next season.
 - Travelers come at 19, 28, 40 and 49. The one at 40 brings the place that the bundle came from, and the others bring the thing that he counted last. If he has that keepsake already, they bring the other of the two. If he has both, nobody comes.
-- "For good" means for his life. He takes his keepsakes home, and leaves the newest to the next runner.
-- The runners are a herder's, a weaver's and a fowler's son in turn, so the fourth guesses as the first did.
+- At his farewell he walks off past his own hut, down to the village, and leaves his newest keepsake to the next runner.
+- The runners are a herder's, a weaver's and a fowler's son in turn.
 - A reload or a crash goes back to the trumpet of the errand that he was on. If the device asks for less motion, the page opens paused.
-- Tabs share one life. When one saves, the others take it up, and one that missed the save does so when its own errand ends. A browser has no lock on this storage, so if two tabs save within a few milliseconds, only one save is kept.
+- Tabs share one life. When one saves, the others take it up, and one that missed the save does so when its own errand ends.
+- A save that can't be read starts the story from the beginning.
 - The way of knotting numbers is real. The messages, the people and the guesses are invented.
 
 ## The code
