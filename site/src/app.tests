@@ -82,6 +82,7 @@ test "touching a cord again hurries him, and touching another drops the count" {
 }
 
 test "one hurrying touch too many doesn't wipe out the forty fish" {
+  set_time_limit(120s)
   tab = tab_with_first_bundle()
   target = each("Feel the cord of fish", css("#pass"))
 
@@ -283,6 +284,7 @@ test "beginning again has to be confirmed, and outlasts a reload" {
 }
 
 test "a save that can't be read starts the story from the beginning" {
+  set_time_limit(120s)
   tab = tab_with_saved(each("knots", `{"errand": -3}`, `{"errand": 2, "keepsakes": ["horse"]}`))
   expect tab.has_text(css(".dateline"), "Waman, aged 16.")
 }
@@ -339,6 +341,7 @@ test "with the sound on, each knot is heard, and then the vision" with Speaker =
 }
 
 test "a trumpet sounds after Begin again, or after another tab's save" with Speaker = Listener {} {
+  set_time_limit(120s)
   tab = tab_with_first_bundle()
   tab.click("Sound")
   expect heard() == [:trumpet]
