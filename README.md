@@ -11,12 +11,6 @@ An Inca relay runner spends his years on one mountain pass, and pictures in the 
 
 **Pause** stops the pass, but not the counting. **Hurry to the next visitor** runs on to the next traveler, or to the boy who takes his place. A life lasts about a quarter of an hour without it. **Sound** is off until you ask for it. The browser remembers his age and keepsakes until you **Begin again**.
 
-## Questions for the owner
-
-- **Does "for good" end with his life?** It does here: at 55 he takes all but his newest keepsake home, even if the page was only left running. The wall could be handed down whole, but then each new runner would have fewer clouds of his own.
-- **Are three kinds of runner enough?** Each guesses differently from the man before him, but the fourth guesses as the first did. Another kind needs 16 more guesses.
-- **If two tabs get different gifts in the same few milliseconds, should both be kept?** One is kept here, and both tabs show it. Keeping both would mean that one traveler left two things.
-
 ## The rules that it keeps
 
 The proofs cover the story as values: the knots, the figures, the spots in the sky, and where he is. They stop before any pixel is drawn or anything is saved, and they don't rule out a panic. Tests take over from there, mostly by reading back the pictures that the page paints.
@@ -39,10 +33,10 @@ There are eight colors because a picture's pixels are of a type that has eight c
 - The distant place is a tinted bank of cloud along the horizon. It isn't part of the count.
 - We see one errand in every three years, from when he's 16 until he's 55. A day lasts a minute, and each dawn is the next season.
 - Travelers come at 19, 28, 40 and 49. The one at 40 brings the place that the bundle came from, and the others bring the thing that he counted last. If he has that keepsake already, they bring the other of the two. If he has both, nobody comes.
-- At his farewell he walks off past his own hut, down to the village, and leaves his newest keepsake to the next runner.
-- The runners are a herder's, a weaver's and a fowler's son in turn.
+- "For good" means for the rest of his life. At his farewell he walks off past his own hut, down to the village, and hands down only his newest keepsake.
+- The runners are a herder's, a weaver's and a fowler's son in turn. Three kinds are enough, so the fourth guesses as the first did.
 - A reload or a crash goes back to the trumpet of the errand that he was on. If the device asks for less motion, the page opens paused.
-- Tabs share one life. When one saves, the others take it up, and one that missed the save does so when its own errand ends.
+- Tabs share one life. When one saves, the others take it up, and one that missed the save does so when its own errand ends. When two tabs race, one gift is kept, and both tabs show it.
 - A save that can't be read starts the story from the beginning.
 - The way of knotting numbers is real. The messages, the people and the guesses are invented.
 
