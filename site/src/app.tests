@@ -59,6 +59,18 @@ test "touching the fish cord gathers ten clouds for each knot, until there are f
   expect tab.texts(css(".news")) == ["There are two more cords to feel."]
 }
 
+test "nothing that's listed for Mayta's two fish is listed for his sea" {
+  set_time_limit(120s)
+  tab = tab_with_saved(`{"errand": 28}`)
+  wait(4s)
+  tab.click("Feel the cord of fish")
+  wait(3s)
+  expect tab.texts(css(".thoughts h2")) == ["2 fish", "from the sea"]
+  (fish, sea) = (tab.texts(css("#count li")), tab.texts(css("#place li")))
+  expect not fish.is_empty() and not sea.is_empty()
+  expect fish.filter(thing => sea.has(thing)) == []
+}
+
 test "each button lies over its own cord" {
   tab = tab_with_first_bundle()
   panel = tab.bounding_box(css("#close-up"))

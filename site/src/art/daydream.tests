@@ -1,9 +1,10 @@
-import ../rules/bundle { Subject, for_errand }
+import ../rules/bundle { Good, Subject, for_errand }
 import ../rules/flock { figure_height }
 import ../rules/helpers { picturing, play, play_until }
 import ../rules/imagination { imagine }
 import ../rules/life { Life }
-import ./helpers as art_helpers { collage, cropped, has_shape_of, is_at, shows }
+import ../rules/narration { ingredients }
+import ./helpers as art_helpers { collage, count_patches, cropped, has_shape_of, is_at, shows }
 import ./pass { draw_pass }
 import ./scenery { Scenery }
 import ./terrain { pass_height, pass_width }
@@ -57,6 +58,19 @@ test "each cloud over the pass, and the horizon, has the shape that this runner 
       }
     }
   }
+}
+
+test "the horizon can't be taken for more fish, rafts, crabs or cotton plants" {
+  (errand, good, count) =
+    each((28, Good.fish, 2), (28, Good.raft, 128), (28, Good.crab, 26), (10, Good.cotton, 22))
+  story = picturing(Life { errand }, good)
+  var sky = Picture(pass_width, sky_height)
+  draw_place(edit sky, story, 0)
+  draw_count(edit sky, story)
+  expect count_patches(sky.width, sky.height, (x, y) => sky.at(x, y) is not none) == count
+
+  horizon = ingredients(story, :place(story.bundle.place))
+  expect ingredients(story, :good(good)).filter(shape => horizon.has(shape)) == []
 }
 
 fn plain_cloud() -> Picture {
