@@ -1,5 +1,5 @@
 // What a runner pictures. Every figure in the sky comes from `imagine`.
-import ./bundle { Subject }
+import ./bundle { Subject, for_errand }
 import ./guesses { Figure, Piece, guess }
 import ./keepsakes { keepsake_for }
 import ./life { Home, Life }
@@ -18,6 +18,20 @@ pub fn imagine(life: Life, subject: Subject) -> Figure {
 proof fn guesses_use_what_is_around(home: Home, subject: Subject) {
   claim every piece in guess(home, subject).pieces {
     piece.shape is :familiar(thing) and is_around(home, thing)
+  }
+}
+
+// Nothing that goes into his picture of a place goes into his picture of what's counted from it.
+pub proof fn the_horizon_never_passes_for_the_count(life: Life, errand: Size) {
+  spec bundle = for_errand(errand)
+  claim every cord in bundle.cords {
+    share_no_piece(imagine(life, :place(bundle.place)), imagine(life, :good(cord.good)))
+  }
+}
+
+spec fn share_no_piece(figure: Figure, other: Figure) -> Bool {
+  every piece in figure.pieces {
+    every theirs in other.pieces { theirs.shape != piece.shape }
   }
 }
 
