@@ -33,8 +33,14 @@ table herders_guess(subject: Subject) -> Figure {
   :place(:forest)   => idea("The forest must be grass that no llama ever got round to.", [
     put(:tuft, 0, 0), put(:tuft, 10, 3), put(:staff, 4, 5), put(:staff, 14, 7),
   ])
-  :place(:desert)   =>
-    idea("The desert is brown, warm and humped, like the herd lying down.", [put(:llama, 3, 4)])
+  :place(:desert)   => idea(
+    "The desert is humped, dry and has nothing in it, like his bowl turned over after supper.",
+    [
+      put(:bowl, 2, 5, turn: :upended),
+      put(:bowl, 0, 10, turn: :upended),
+      put(:bowl, 7, 9, turn: :upended),
+    ],
+  )
   :place(:cusco)    => idea(
     "Cusco is a hut with another hut on top. He can't think what more anyone could want.",
     [put(:hut, 0, 7), put(:hut, 8, 8), put(:hut, 3, 0)],
@@ -84,9 +90,10 @@ table herders_guess(subject: Subject) -> Figure {
     "They're called the Big Ears. It must be from listening to the whole empire.",
     [put(:farmer, 6, 1), put(:moon, 3, 0), put(:moon, 11, 0, turn: :mirrored)],
   )
-  :good(:litter)    => idea("A house that's carried about. He feels for the llama.", [
-    put(:llama, 6, 2), put(:hut, 1, 0),
-  ])
+  :good(:litter)    => idea(
+    "A seat that's carried about, and never spills a drop of Inca. He feels for the llama.",
+    [put(:llama, 6, 2), put(:bowl, 0, 4)],
+  )
   :good(:cup)       => idea(
     "Gold is the sweat of the sun, so they must sit him in a bowl until it's full.",
     [put(:bowl, 3, 9), put(:sun, 5, 1)],
@@ -166,19 +173,22 @@ table weavers_guess(subject: Subject) -> Figure {
 
 table fowlers_guess(subject: Subject) -> Figure {
   :place(:sea)      => idea(
-    "The sea bobs, is white on top and never shuts up. It's ducks, all the way across.",
-    [put(:duck, 0, 2), put(:duck, 7, 7)],
+    "The sea is white on top and ruffles in the wind. It's feathers, all the way across.",
+    [
+      put(:feather, 10, 3), put(:feather, 7, 5), put(:feather, 4, 7), put(:feather, 1, 9),
+      put(:feather, 10, 9), put(:feather, 7, 11), put(:feather, 0, 11),
+    ],
   )
   :place(:forest)   => idea("The forest is a reed bed in which a man is the size of a frog.", [
     put(:reed, 0, 0), put(:reed, 7, 3), put(:reed, 14, 1),
   ])
   :place(:desert)   => idea(
-    "The desert is smooth, pale and warm. Something very large is going to hatch.",
-    [put(:egg, 0, 5), put(:egg, 7, 3), put(:egg, 14, 6)],
+    "The desert sits very still, all humps, and hopes for rain. He has known frogs like that.",
+    [put(:frog, 4, 4)],
   )
   :place(:cusco)    => idea(
-    "Cusco is where everyone comes home to roost, so every roof has its nest.",
-    [put(:hut, 3, 4), put(:nest, 3, 1)],
+    "Cusco is where everyone comes home to roost, so even the roofs wear feathers.",
+    [put(:hut, 3, 4), put(:feather, 8, 2), put(:feather, 11, 0)],
   )
   :good(:fish)      => idea("A duck that dived, liked it, and never came up.", [
     put(:duck, 5, 2),
