@@ -54,3 +54,12 @@ test "a gift is shown close up" {
   play_until(edit story, :gift_given(:good(:jaguar)))
   expect shows(draw_close_up(story), real_sprite(:good(:jaguar)).enlarged(5))
 }
+
+test "Mayta's duck has a head that differs from the glow, and from the dark" {
+  var story = Story(Life { errand: 27 })
+  play_until(edit story, :farewell)
+  frame = draw_close_up(story)
+  (head, neck, glow) = (frame.at(76, 115), frame.at(76, 127), frame.at(50, 122))
+  expect neck == :wool and glow == :slate
+  expect head != glow and head != :night
+}
