@@ -1,5 +1,7 @@
+import ../rules/bundle { for_errand }
 import ../rules/helpers { picturing, play_until }
 import ../rules/life { Life }
+import ../rules/story { Stage }
 import ./digits { numeral }
 import ./helpers as art_helpers { count_patches, cropped, shows }
 import ./ink { unwashed }
@@ -62,4 +64,56 @@ test "Mayta's duck has a head that differs from the glow, and from the dark" {
   (head, neck, glow) = (frame.at(76, 115), frame.at(76, 127), frame.at(50, 122))
   expect neck == :wool and glow == :slate
   expect head != glow and head != :night
+}
+
+// Says whether all of the emblem can be told from what's behind it. Its black can't, so that may
+// only be a line or a dot beside a color.
+fn stands_out_whole(story: Story) -> Bool {
+  emblem = emblem_for(story) else return false
+  view = cropped(draw_close_up(story), 0, 15, 128, 240)
+  var layer = Picture(view.width, view.height), backdrop = Set<Ink?>()
+  layer.paste_centered(emblem.enlarged(5), view.width / 2, view.height / 2)
+  for y in 0..view.height {
+    for x in 0..view.width {
+      if layer.at(x, y) is none { backdrop.add(view.at(x, y)) }
+    }
+  }
+
+  shows(view, emblem.enlarged(5)) and every y in 0..emblem.height {
+    every x in 0..emblem.width {
+      if emblem.at(x, y) == :night {
+        [(x - 1, y), (x + 1, y), (x, y - 1), (x, y + 1)].any(
+          beside => emblem.at(beside.0, beside.1) is some(ink) and ink != :night
+        )
+      } else {
+        not backdrop.has(emblem.at(x, y))
+      }
+    }
+  }
+}
+
+test "the trumpet, the fire, every pet and every gift stand out whole in the close view" {
+  set_time_limit(120s)
+  var scenes: List<(Story, Stage)> = [(Story(Life {}), :announced), (Story(Life {}), :resting)]
+  for errand in [13, 27, 41] { scenes.push((Story(Life { errand }), :farewell)) }
+
+  // A traveler ends each of these, and their bundles come from the four places.
+  for errand in [1, 4, 11, 18] {
+    bundle = for_errand(errand)
+    for cord in bundle.cords {
+      scenes.push((picturing(Life { errand }, cord.good), :gift_given(:good(cord.good))))
+    }
+
+    life = Life { errand, keepsakes: [:good(bundle.cords[0].good)] }
+    scenes.push((Story(life), :gift_given(:place(bundle.place))))
+  }
+
+  var spoiled = List<(Int, Stage)>()
+  for (start, stage) in scenes {
+    var story = copy start
+    play_until(edit story, stage)
+    if not stands_out_whole(story) { spoiled.push((story.bearer.errand, stage)) }
+  }
+
+  expect spoiled == []
 }
