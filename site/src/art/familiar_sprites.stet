@@ -312,8 +312,8 @@ const cloth = Picture.parse("""
   """)
 
 const duck = Picture.parse("""
-  ........sss...
-  .......sssks..
+  ........ggg...
+  .......gggkg..
   .......wwwwwbb
   ........www...
   w.......ww....

@@ -81,15 +81,15 @@ const cusco = Picture.parse("""
   """)
 
 const fish = Picture.parse("""
-  .........sss........
-  ss.....bbbbbbbb.....
-  sss..bbbbbbbbbbbb...
-  .sssbbbbbbbbbkbbkbb.
-  ..sbbbbkbbkbbkbbbbbb
-  .ssswwwwwwwwwkwwwww.
-  sss..wwwwwwwwwwww...
-  ss.....wwwwwwww.....
-  ..........ss........
+  .........yyy........
+  yy.....bbbbbbbb.....
+  yyy..bbbbbbbbbbbb...
+  .yyybbbbbbbbbkbbkbb.
+  ..ybbbbkbbkbbkbbbbbb
+  .yyywwwwwwwwwkwwwww.
+  yyy..wwwwwwwwwwww...
+  yy.....wwwwwwww.....
+  ..........yy........
   """)
 
 const raft = Picture.parse("""
