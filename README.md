@@ -33,6 +33,7 @@ There are eight colors because a picture's pixels are of a type that has eight c
 - The distant place is a tinted bank of cloud along the horizon. It isn't part of the count.
 - We see one errand in every three years, from when he's 16 until he's 55. A day lasts a minute, and each dawn is the next season.
 - Travelers come at 19, 28, 40 and 49. The one at 40 brings the place that the bundle came from, and the others bring the thing that he counted last. If he has that keepsake already, they bring the other of the two. If he has both, nobody comes.
+- People walk past the things along the road, but nobody stops on one. A traveler's llama waits by the hut, clear of the fire and the pot.
 - "For good" means for the rest of his life. At his farewell he walks off past his own hut, down to the village, and hands down only his newest keepsake.
 - The runners are a herder's, a weaver's and a fowler's son in turn. Three kinds are enough, so the fourth guesses as the first did.
 - A reload or a crash goes back to the trumpet of the errand that he was on. If the device asks for less motion, the page opens paused.

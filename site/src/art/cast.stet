@@ -10,6 +10,7 @@ import ./terrain { road_top }
 
 // These are distances along the road from the runner.
 const arms_reach = 22
+const beyond_the_fire = 76
 const out_of_sight = 282
 
 const neighbor = Person { tunic: :wool }
@@ -82,10 +83,13 @@ fn relay(story: Story) -> List<Actor> {
   ]
 }
 
+// The llama follows the traveler as far as the hut, and waits there.
 fn caravan(ahead: Int, step: Int?, faces_back: Bool) -> List<Actor> {
   llama = familiar_sprite(:llama).enlarged(2).outlined()
+  llama_ahead = max(ahead + 26, beyond_the_fire)
+  lift = if llama_ahead > beyond_the_fire { (step else 0) / 2 % 2 } else { 0 }
   [
-    Actor { picture: llama, ahead: ahead + 26, faces_back, lift: (step else 0) / 2 % 2 },
+    Actor { picture: llama, ahead: llama_ahead, faces_back, lift },
     Actor { picture: traveler.posed(step, :staff), ahead, faces_back },
   ]
 }

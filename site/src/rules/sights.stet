@@ -50,7 +50,7 @@ pub const hillside: List<Sight> = [
 ]
 
 const on_every_road: List<Sight> = [
-  at(4, :staff), at(6, :cloak, lift: 5), at(290, :sandal), at(196, :flame), at(208, :pot),
+  at(4, :staff), at(6, :cloak, lift: 5), at(290, :sandal), at(186, :pot), at(200, :flame),
   at(420, :llama), at(446, :llama), at(520, :tuft), at(585, :potato), at(598, :leaf),
   at(605, :leaf), at(700, :tuft), at(790, :feather), at(930, :tuft), at(1010, :fox),
   at(1150, :tuft), at(1270, :llama), at(1380, :tuft), at(1472, :bowl), at(1486, :flame),
