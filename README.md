@@ -19,13 +19,13 @@ The proofs cover the story as values: the knots, the figures, the spots in the s
 |-|-|-|
 | The knots are honest base-ten numbers. | A cord has as many hundreds, tens and ones as its count's digits, in that order. He feels those very knots, one at a time, on the cord that was touched: a touch moves him on by one, and so does each wait, until the cord ends. A finished reading comes to its count. | The drawing of the knots, which is read back for every count from 1 to 140, and from the close-ups of 42 bundles. The numerals, and that felt knots turn white. |
 | The clouds show that many things. | The layout gives one spot for each cloud that's asked for. All are in the sky, and no two touch, however they drift. He has looked up before he feels the first knot. Until they have taken shape, touching their cord or the pass never sets the count back. His picture of a place shares no piece with his picture of anything that's counted from it. | That one cloud is drawn for each thing counted so far, until they fade as he rests. That each finished figure is in one piece, and that looking up clears the ordinary clouds. |
-| He never pictures a shape that he hasn't seen. | Every piece of every figure, even one that a cloud is changing from, is one of his keepsakes or is on the lists of what's around him. The figure that fades at a farewell is the old man's, and is judged by what he saw. | That everything on those lists comes into view during each kind of runner's life. That each cloud has the shape of its pieces' drawings, and that no two shapes share a drawing. |
+| He never pictures a shape that he hasn't seen. | Every piece of every figure, even one that a cloud is changing from, is one of his keepsakes or is on the lists of what's around him. The figure that fades at a farewell is the old man's, and is judged by what he saw. | That everything on those lists comes into view during each kind of runner's life. That each cloud has the shape of its pieces' drawings, and that each shape has its own drawing, which is known by a detail that no other has. So a swap of any two fails. |
 | A real object corrects that part of his sky for good. | He pictures the real thing just when he has its keepsake, which changes no other figure. Travelers come and choose their gifts as is said below, and always leave them. Nothing else in the story adds a keepsake, and none is lost until his farewell at 55. | That the gift is drawn in his hands and on his wall. That keepsakes outlast a reload, a second tab, a tab that missed a save, and a simulated crash. |
 | He has never been farther than the next hut. | While he serves, his position is always between his two posts. His last run ends at the one by his own hut. | That he's drawn there, with a hut just beyond each post. |
 | He slows, until a younger runner brings different clouds. | After the same time on the road an older man is never ahead, and he's still running when a younger one arrives. Each errand ages him. He's replaced at 55 and at no other age, by a boy of 16 from another kind of home, whose every guess is made from a different set of things. | That the page keeps the story's clock going, that he's drawn older, and that the sky is redrawn. |
 | The pass goes through dawns, rains and frosts, and the sea moves. | | The sky and the grass by hour and season, the stars, rain and frost each in its own season, and the sea's drift and swell. |
 
-There are eight colors because a picture's pixels are of a type that has eight cases, and it's tested that each is written for the canvas as its own color. It's also proved that Begin again happens only after a yes, and that only it and the story's own saving write the save. Which moments make a sound is tested, and so is that turning it off hushes the speaker. No test goes past the speaker to the notes themselves, and nobody has listened to them. Nothing but an eye checks that a drawing looks like the thing that it's named for.
+There are eight colors because a picture's pixels are of a type that has eight cases, and it's tested that each is written for the canvas as its own color. It's also proved that Begin again happens only after a yes, and that only it and the story's own saving write the save. Which moments make a sound is tested, and so is that turning it off hushes the speaker. No test goes past the speaker to the notes themselves, and nobody has listened to them. It's tested that the trumpet, the fire, the pets and the gifts stand out whole in the close view, and that nobody stops on a thing along the road. Nothing but an eye checks that a drawing is a good likeness.
 
 ## Where the brief was silent
 

@@ -111,6 +111,33 @@ test "a cloud is plain while he counts, then his guess, and the real thing only 
   expect drawings.map(drawing => first_cloud_has_shape_of(drawing, story)) == [false, false, true]
 }
 
+test "a runner who was given a macaw pictures 76 real macaws" {
+  // This is written out, so that it stays a macaw whatever `real_sprite` gives.
+  macaw = Picture.parse("""
+    ............wwww....
+    ...........wwwwww...
+    ...........wwwkwww..
+    ..........wwwwwwwww.
+    .........wwwwwww..w.
+    ........wwwkwwww....
+    .......wwwwkwwww....
+    ......wwwwkwwww.....
+    .....wwwwkwwww......
+    ....wwwwwwwww.......
+    ...wwww.....w.......
+    ..www......www......
+    .ww.................
+    """)
+
+  story = picturing(Life { errand: 5, keepsakes: [:good(:macaw)] }, :macaw)
+  frame = draw_pass(Scenery(), story)
+  macaws = count_patches(pass_width, sky_height, (left, top) => {
+    has_shape_of(macaw, 1, (x, y) => frame.at(left + x, top + y) == :wool)
+  })
+
+  expect macaws == 76
+}
+
 test "from the first knot until he rests, the sky has his tally of clouds and no others" {
   set_time_limit(120s)
   (scenery, white) = (Scenery(), Picture.parse("w"))
