@@ -31,3 +31,47 @@ test "on a phone that's on its side, the pass and the cords keep still from dawn
     expect datelines.any(dateline => dateline.ends_with("{light} at harvest."))
   }
 }
+
+const windows = List.filled_by(24, step => (360 + 40 * step, 800))
+  + [(360, 640), (640, 360), (740, 360), (844, 390), (932, 430), (1920, 1080)]
+
+fn layouts(tab: BrowserTab) -> List<List<BoundingBox>> {
+  windows.map(((width, height)) => {
+    tab.resize(width, height)
+    pass_and_cords(tab)
+  })
+}
+
+test "at any width, no dateline and no news moves the pass or the cords" {
+  set_time_limit(240s)
+
+  // Between them these have every stage, the longest season, and a long name and a short one.
+  tab = tab_on(each(4, 13), 1280, 800)
+  at_first = layouts(tab)
+  var words = List<Text>()
+  while not tab.has_text(css(".news"), "He gets his breath back") {
+    wait(3s)
+    latest = tab.texts(css(".dateline, .news"))
+    if latest == words { continue }
+    words = latest
+
+    var shifted = List<(Int, Int)>()
+    for index, layout in layouts(tab) {
+      if layout != at_first[index] { shifted.push(windows[index]) }
+    }
+
+    expect shifted == []
+  }
+}
+
+test "at 1280 by 800 the canvases are at twice their size, between the header and the news" {
+  tab = tab_on(2, 1280, 800)
+  expect tab.bounding_boxes(css("main > header, #pass, #close-up")) == [
+    BoundingBox { x: 32.0, y: 0.0, width: 1216.0, height: 48.0 },
+    BoundingBox { x: 32.0, y: 48.0, width: 960.0, height: 540.0 },
+    BoundingBox { x: 992.0, y: 48.0, width: 256.0, height: 540.0 },
+  ]
+
+  news = tab.bounding_box(css(".news"))
+  expect (news.x, news.y, news.width) == (32.0, 588.0, 1216.0)
+}
