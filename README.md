@@ -36,6 +36,7 @@ There are eight colors because a picture's pixels are of a type that has eight c
 - People walk past the things along the road, but nobody stops on one. A traveler's llama waits by the hut, clear of the fire and the pot.
 - "For good" means for the rest of his life. At his farewell he walks off past his own hut, down to the village, and hands down only his newest keepsake.
 - The runners are a herder's, a weaver's and a fowler's son in turn. Three kinds are enough, so the fourth guesses as the first did.
+- At any width from 360 up, neither the dateline nor the news moves the pass or the cords.
 - A reload or a crash goes back to the trumpet of the errand that he was on. If the device asks for less motion, the page opens paused.
 - Tabs share one life. When one saves, the others take it up, and one that missed the save does so when its own errand ends. When two tabs race, one gift is kept, and both tabs show it.
 - A save that can't be read starts the story from the beginning.

@@ -14,6 +14,9 @@
   --font-heading: var(--font-sans);
   color-scheme: dark;
   background: var(--night);
+
+  /* A scrollbar that came and went with the words would resize the picture. */
+  overflow-y: scroll;
 }
 
 body, dialog { background: var(--night); color: var(--wool); font-size: 1.125rem; line-height: 1.35 }
@@ -56,7 +59,9 @@ h1 { color: var(--maize); font-size: 1.5rem; font-weight: 400 }
 @keyframes beckon { to { color: var(--maize); translate: 0 -4px } }
 
 .dateline, .aside, .ingredients { color: var(--sky) }
-.dateline { flex: 1 }
+
+/* Its room doesn't depend on its words, so they can't move the picture. */
+.dateline { flex: 1 1 20em; overflow: hidden; white-space: nowrap; text-overflow: ellipsis }
 .news { padding: .35rem .75rem; background: var(--slate); outline: 2px solid var(--slate) }
 
 /* The height is set, so that what's below doesn't jump as the words change. */
@@ -78,15 +83,16 @@ h2 { color: var(--maize); font-size: 1.6rem; font-weight: 400 }
 .wall li p { margin-top: .25rem; font-size: 1rem }
 main > footer { display: flex; flex-wrap: wrap; align-items: center; justify-content: space-between; gap: 1rem; font-size: .95rem }
 
-/* On a narrow screen the cords go under the pass, with his thoughts beside them. */
+/* On a narrow screen the cords go under the pass, with the words beside them, where a longer
+   line can't push them down. */
 @media (max-width: 720px) {
-  main { display: grid; grid-template-columns: minmax(0, 54fr) minmax(0, 46fr); font-size: 1rem }
-  main > header, .pass, .news, .wall, main > footer { grid-column: 1 / -1 }
+  main { display: grid; grid-template-columns: minmax(0, 54fr) minmax(0, 46fr); grid-template-rows: auto auto auto 1fr; font-size: 1rem }
+  main > header, .pass, .wall, main > footer { grid-column: 1 / -1 }
   .stage { display: contents }
   .dateline { flex-basis: 100% }
   .controls button { padding: .3rem .5rem; font-size: .95rem }
-  .news { grid-row: 3; min-height: 3.4rem }
-  .close-up { grid-area: 4 / 1; margin-top: 2px }
+  .news { grid-area: 3 / 2; min-height: calc(4lh + .7rem); font-size: .95rem }
+  .close-up { grid-area: 3 / 1 / 5; margin-top: 2px }
   .thoughts { grid-area: 4 / 2; grid-template-columns: minmax(0, 1fr); font-size: .95rem }
   .ingredients { font-size: .85rem }
   h2 { font-size: 1.25rem }

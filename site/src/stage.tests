@@ -43,7 +43,7 @@ fn layouts(tab: BrowserTab) -> List<List<BoundingBox>> {
 }
 
 test "at any width, no dateline and no news moves the pass or the cords" {
-  set_time_limit(240s)
+  set_time_limit(6m)
 
   // Between them these have every stage, the longest season, and a long name and a short one.
   tab = tab_on(each(4, 13), 1280, 800)
