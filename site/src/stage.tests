@@ -1,4 +1,4 @@
-import test_tabs { BoundingBox, BrowserTab, css, open_blank_tab, wait }
+import test_tabs { BoundingBox, BrowserTab, TestColor, css, open_blank_tab, wait }
 
 with test_tabs
 
@@ -74,4 +74,46 @@ test "at 1280 by 800 the canvases are at twice their size, between the header an
 
   news = tab.bounding_box(css(".news"))
   expect (news.x, news.y, news.width) == (32.0, 588.0, 1216.0)
+}
+
+fn is_inside(box: BoundingBox, width: Int, height: Int) -> Bool {
+  box.x >= 0.0
+    and box.y >= 0.0
+    and box.x + box.width <= F64(width)
+    and box.y + box.height <= F64(height)
+}
+
+// Returns the parts of the stage that a window of this size cuts off. The close-up has the
+// numerals.
+fn cut_off(tab: BrowserTab, width: Int, height: Int) -> List<Text> {
+  parts: List<Text> = ["#pass", ".news", "#close-up", ".cords button", ".cords span"]
+  parts.filter(part => not tab.bounding_boxes(css(part)).all(box => is_inside(box, width, height)))
+}
+
+// Says whether one of a canvas's own pixels is white, however large it's shown.
+fn is_wool_at(tab: BrowserTab, canvas: Str, x: Int, y: Int) -> Bool {
+  zoom = tab.bounding_box(css(canvas)).height / 270.0
+  tab.color_at(css(canvas), (F64(x) + 0.5) * zoom, (F64(y) + 0.5) * zoom)
+    == TestColor { r: 0xf8, g: 0xf0, b: 0xdc, a: 255 }
+}
+
+test "a phone shows all 32 pineapples and their cord together, with no scrolling" {
+  set_time_limit(120s)
+  (width, height) = each((360, 640), (844, 390))
+  tab = tab_on(2, width, height)
+  wait(4s)
+  expect tab.has_text(css(".news"), "Touch a cord")
+  expect cut_off(tab, width, height) == []
+
+  untouched = pass_and_cords(tab)
+  tab.tap("Feel the cord of pineapples")
+  wait(6s)
+  expect pass_and_cords(tab) == untouched and cut_off(tab, width, height) == []
+  expect tab.texts(css("#count h2")) == ["32 pineapples"]
+
+  // These are the forty patches of sky that a herd can have, and the tops of the 3 and the 2.
+  patches = List.filled_by(40, index => (33 + index % 10 * 46, 23 + index / 10 * 34))
+  expect patches.count(((x, y)) => [-3, 0, 4].any(aside => is_wool_at(tab, "#pass", x + aside, y)))
+    == 32
+  expect [64, 72].all(x => is_wool_at(tab, "#close-up", x, 230))
 }
