@@ -1,4 +1,4 @@
-import test_tabs { BoundingBox, BrowserTab, TestColor, css, open_blank_tab, wait }
+import test_tabs { BoundingBox, BrowserTab, TestColor, becomes_true, css, open_blank_tab, wait }
 
 with test_tabs
 
@@ -116,4 +116,47 @@ test "a phone shows all 32 pineapples and their cord together, with no scrolling
   expect patches.count(((x, y)) => [-3, 0, 4].any(aside => is_wool_at(tab, "#pass", x + aside, y)))
     == 32
   expect [64, 72].all(x => is_wool_at(tab, "#close-up", x, 230))
+}
+
+const phones = [(360, 640), (375, 667), (360, 740), (390, 844), (430, 932)].flat_map(
+  ((short, long)) => [(short, long), (long, short)]
+)
+
+test "either way up, a phone shows every bundle's cords, fit for a finger and plainly named" {
+  set_time_limit(120s)
+  tab = tab_on(each(0..4), 360, 640)
+  wait(4s)
+  for (width, height) in phones {
+    tab.resize(width, height)
+    expect (width, height, cut_off(tab, width, height)) == (width, height, [])
+    expect not tab.overflows_horizontally(css("html, .dateline, .close-up"))
+
+    panel = tab.bounding_box(css("#close-up"))
+    numerals_end = panel.y + panel.height * 240.0 / 270.0
+    names = tab.bounding_boxes(css(".cords span"))
+    for index, cord in tab.bounding_boxes(css(".cords button")) {
+      name = names[index]
+      expect cord.width >= 40.0
+      expect name.height >= 12.0 and name.y >= numerals_end
+      expect (name.x + name.width / 2.0 - cord.x - cord.width / 2.0).abs() < 1.0
+
+      padded = BoundingBox { ..name, x: name.x - 4.0, width: name.width + 8.0 }
+      expect names.filter(other => other.overlaps(padded)) == [name]
+    }
+  }
+}
+
+test "either way up, a phone has room for the longest news, beside the pictures and the buttons" {
+  set_time_limit(120s)
+  tab = tab_on(13, 360, 640)
+  tab.click("Hurry to the next visitor")
+  expect becomes_true(30s, () => tab.has_text(css(".news"), "walks down to the village"))
+  for (width, height) in phones {
+    tab.resize(width, height)
+    parts = tab.bounding_boxes(css("h1, .dateline, header button, #pass, #close-up, .news"))
+    for part in parts {
+      expect is_inside(part, width, height)
+      expect parts.filter(other => other.overlaps(part)) == [part]
+    }
+  }
 }
