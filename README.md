@@ -25,7 +25,7 @@ The proofs cover the story as values: the knots, the figures, the spots in the s
 | He slows, until a younger runner brings different clouds. | After the same time on the road an older man is never ahead, and he's still running when a younger one arrives. Each errand ages him. He's replaced at 55 and at no other age, by a boy of 16 from another kind of home, whose every guess is made from a different set of things. | That the page keeps the story's clock going, that he's drawn older, and that the sky is redrawn. |
 | The pass goes through dawns, rains and frosts, and the sea moves. | | The sky and the grass by hour and season, the stars, rain and frost each in its own season, and the sea's drift and swell. |
 
-There are eight colors because a picture's pixels are of a type that has eight cases, and it's tested that each is written for the canvas as its own color. It's also proved that Begin again happens only after a yes, and that only it and the story's own saving write the save. Which moments make a sound is tested, and so is that turning it off hushes the speaker. No test goes past the speaker to the notes themselves, and nobody has listened to them. It's tested that the trumpet, the fire, the pets and the gifts stand out whole in the close view, and that nobody stops on a thing along the road. Nothing but an eye checks that a drawing is a good likeness.
+There are eight colors because a picture's pixels are of a type that has eight cases, and it's tested that each is written for the canvas as its own color. It's also proved that Begin again happens only after a yes, and that only it and the story's own saving write the save. Which moments make a sound is tested, and so is that turning it off hushes the speaker. No test goes past the speaker to the notes themselves, and nobody has listened to them. It's tested that the trumpet, the fire, the pets and the gifts stand out whole in the close view, and that nobody stops on a thing along the road. The layout is only tested, in Chromium and in one font: what's in view on five sizes of phone, and that nothing jumps in thirty windows. Nothing but an eye checks that a drawing is a good likeness.
 
 ## Where the brief was silent
 
@@ -36,6 +36,7 @@ There are eight colors because a picture's pixels are of a type that has eight c
 - People walk past the things along the road, but nobody stops on one. A traveler's llama waits by the hut, clear of the fire and the pot.
 - "For good" means for the rest of his life. At his farewell he walks off past his own hut, down to the village, and hands down only his newest keepsake.
 - The runners are a herder's, a weaver's and a fowler's son in turn. Three kinds are enough, so the fourth guesses as the first did.
+- On a phone whose window is at least 360 by 640, held either way, the page opens with the whole pass, the news and all three cords in view. Each cord is at least 40 pixels wide to the finger. Where the names would crowd each other, the middle one goes lower.
 - At any width from 360 up, neither the dateline nor the news moves the pass or the cords.
 - A reload or a crash goes back to the trumpet of the errand that he was on. If the device asks for less motion, the page opens paused.
 - Tabs share one life. When one saves, the others take it up, and one that missed the save does so when its own errand ends. When two tabs race, one gift is kept, and both tabs show it.

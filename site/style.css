@@ -42,7 +42,7 @@ h1 { color: var(--maize); font-size: 1.5rem; font-weight: 400 }
   display: grid;
   grid-template-rows: 1fr 19cqw;
   justify-content: center;
-  font-size: max(6.2cqw, 11px);
+  font-size: 6.2cqw;
   line-height: 1;
   text-align: center;
   touch-action: manipulation;
@@ -52,6 +52,12 @@ h1 { color: var(--maize); font-size: 1.5rem; font-weight: 400 }
 .cords button:has(span) { cursor: pointer }
 .cords button:has(span):hover { outline: 2px dotted var(--sky); outline-offset: -2px }
 .cords button:focus-visible { outline: 2px solid var(--wool); outline-offset: -2px }
+
+/* In a small close-up a name can be wider than its cord's button, so the middle one goes lower. */
+@container (max-width: 240px) {
+  .cords span { position: relative; align-self: start; font-size: clamp(12px, 7.9cqw, 14px); white-space: nowrap }
+  .cords button:nth-child(2) span { top: 1.1em }
+}
 
 @media (prefers-reduced-motion: no-preference) {
   .untouched span { animation: beckon 1.2s steps(2, jump-none) infinite }
@@ -83,18 +89,48 @@ h2 { color: var(--maize); font-size: 1.6rem; font-weight: 400 }
 .wall li p { margin-top: .25rem; font-size: 1rem }
 main > footer { display: flex; flex-wrap: wrap; align-items: center; justify-content: space-between; gap: 1rem; font-size: .95rem }
 
-/* On a narrow screen the cords go under the pass, with the words beside them, where a longer
-   line can't push them down. */
-@media (max-width: 720px) {
-  main { display: grid; grid-template-columns: minmax(0, 54fr) minmax(0, 46fr); grid-template-rows: auto auto auto 1fr; font-size: 1rem }
-  main > header, .pass, .wall, main > footer { grid-column: 1 / -1 }
-  .stage { display: contents }
-  .dateline { flex-basis: 100% }
-  .controls button { padding: .3rem .5rem; font-size: .95rem }
-  .news { grid-area: 3 / 2; min-height: calc(4lh + .7rem); font-size: .95rem }
-  .close-up { grid-area: 3 / 1 / 5; margin-top: 2px }
-  .thoughts { grid-area: 4 / 2; grid-template-columns: minmax(0, 1fr); font-size: .95rem }
-  .ingredients { font-size: .85rem }
-  h2 { font-size: 1.25rem }
-}
 @media (max-width: 1240px) { main > header { padding-inline: .75rem } }
+
+/* A phone shows the pass, the news and the cords at once. The close-up takes the height that's left,
+   but is never so small that a cord is under 40 pixels wide. */
+@media (max-width: 720px), (max-height: 500px) {
+  main { --cords-width: max(148px, var(--height-left) * 128 / 270); display: grid; font-size: 1rem }
+  main > header, .wall, main > footer { grid-column: 1 / -1 }
+  main > header { align-content: space-evenly; gap: 0 .75rem; min-height: var(--header-height); padding-block: 0 }
+  .stage { display: contents }
+  h1 { font-size: 1.1rem }
+  h2 { font-size: 1.25rem }
+  .controls button { padding: 0 .4rem; font-size: .85rem }
+  .news, .thoughts { font-size: .95rem }
+  .dateline, .ingredients { font-size: .85rem }
+}
+
+/* Upright, the cords go under the pass. The words go beside them, and so can't push them down. */
+@media (max-width: 720px) {
+  main {
+    --header-height: 5.25rem;
+    --height-left: calc(100svh - var(--header-height) - 100vw * 270 / 480 - 4px);
+    grid-template: auto auto auto 1fr / min(var(--cords-width), 54%) minmax(0, 1fr);
+  }
+  .dateline { flex-basis: 100% }
+  .pass { grid-column: 1 / -1 }
+  .close-up { grid-area: 3 / 1 / 5; margin-top: 2px }
+  .news { grid-area: 3 / 2; min-height: calc(4lh + .7rem) }
+  .thoughts { grid-area: 4 / 2; grid-template-columns: minmax(0, 1fr) }
+}
+
+/* On its side, the cords are as tall as the pass and the news together. */
+@media (min-width: 600px) and (max-height: 500px) {
+  main {
+    --header-height: 2.5rem;
+    --height-left: calc(100svh - var(--header-height) - 2px);
+    --pass-width: calc((var(--height-left) - 2.5rem) * 480 / 270);
+    grid-template: auto auto 1fr / 1fr minmax(0, var(--pass-width)) var(--cords-width) 1fr;
+  }
+  main > header { flex-wrap: nowrap }
+  .dateline { flex-basis: 0; max-height: 2lh; line-height: 1.15; white-space: normal }
+  .pass { grid-area: 2 / 2 }
+  .close-up { grid-area: 2 / 3 / 4; margin-top: 0 }
+  .news { grid-area: 3 / 2; align-content: center; min-height: 0; padding-block: 0; line-height: 1.25 }
+  .thoughts { grid-area: 4 / 1 / auto / -1; grid-template-columns: 1fr 1fr }
+}

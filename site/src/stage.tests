@@ -5,6 +5,7 @@ with test_tabs
 fn tab_on(errand: Int, width: Int, height: Int) -> BrowserTab {
   tab = open_blank_tab()
   tab.resize(width, height)
+  if min(width, height) < 500 { tab.add_touch_screen() }
   tab.set_frame_rate(4)
   tab.visit("/")
   tab.store(:unsent, "life", "\{\"errand\": {errand}}", is_heard: false)
