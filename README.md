@@ -9,7 +9,9 @@ An Inca relay runner spends his years on one mountain pass, and pictures in the 
 
 **Touch a cord** as he runs, or touch the pass itself. His thumb goes down the knots, a cloud gathers for each thing counted, and then the clouds become his guess at it. Touch again to hurry his thumb. Once the clouds have taken shape, the same cord starts over, and the pass goes on to the next one. Left alone, he counts one cord himself.
 
-**Pause** stops the pass, but not the counting. **Hurry to the next visitor** runs on to the next traveler, or to the boy who takes his place. A life lasts about a quarter of an hour without it. **Sound** is off until you ask for it. The browser remembers his age and keepsakes until you **Begin again**.
+**Pause** stops the pass, but not the counting. **Hurry to the next visitor** runs on to the next traveler, or to the boy who takes his place. A life lasts about a quarter of an hour without it. **Sound** is off until you ask for it. The browser keeps his age, his keepsakes, what he remembers, his cord and the rafter until you **Begin again**.
+
+**Tie a cord** stops the pass and takes out a cord of his own. Choose what it counts, tie and untie its knots, and the sky follows. At his farewell it's hung **on the rafter**, where a touch has a later runner feel it and picture it in his own way. **Put it away** goes back to the story.
 
 ## The rules that it keeps
 
@@ -27,6 +29,18 @@ The proofs cover the story as values: the knots, the figures, the spots in the s
 
 There are eight colors because a picture's pixels are of a type that has eight cases, and it's tested that each is written for the canvas as its own color. It's also proved that Begin again happens only after a yes, and that only it and the story's own saving write the save. Which moments make a sound is tested, and so is that turning it off hushes the speaker. No test goes past the speaker to the notes themselves, and nobody has listened to them. It's tested that the trumpet, the fire, the pets and the gifts stand out whole in the close view, and that nobody stops on a thing along the road. The layout is only tested, in Chromium and in one font: what's in view on five sizes of phone, and that nothing jumps in thirty windows. Nothing but an eye checks that a drawing is a good likeness.
 
+## His own cord, and the rafter
+
+- He remembers a thing once he has felt a cord of it to the end, in a bundle or from the rafter, or has its keepsake. Places aren't things. A new runner remembers only his handed-down keepsake, though the old man's last count is still in the sky.
+- His cord counts one of the things that he remembers: the first on the list, until another is chosen. Choosing again keeps the knots.
+- A tenth one becomes a ten, and a tenth ten a hundred. Untying breaks up a bigger knot when it must. The news tells of each exchange, and of why a step above 140 or below 0 is refused.
+- Within two seconds the sky has that many figures, over the thing's own place. A bare cord has no figures and no place. Tying makes no sound.
+- At his farewell his cord is hung, unless it's bare, and the boy starts a bare one. The rafter holds seven, oldest first, and an eighth displaces the oldest. Each is labeled with who tied it and what it counts, but not with its number.
+- A hung cord is hurried by touching it or the pass. Once its clouds have taken shape, either touch starts it over.
+- No cord can be taken out during a traveler's visit, the boy's coming or the farewell. His own also needs him to remember something. He can go straight from his own to a hung one, and back.
+- While a cord is out the story stands still, even partway through a count, and Pause and Hurry are unavailable. Afterward a pause still holds, and a hurry is over. Neither kind of cord has a say in a traveler's gift.
+- At 360 by 640 and 844 by 390, the pass, the news, his cord and its controls are in view together. Each control is at least 40 pixels each way, and none moves as he ties.
+
 ## Where the brief was silent
 
 - Counts run from 1 to 140, which is what the sky can show one by one. While he's counting, it has as many plain clouds as he has felt so far.
@@ -36,10 +50,12 @@ There are eight colors because a picture's pixels are of a type that has eight c
 - People walk past the things along the road, but nobody stops on one. A traveler's llama waits by the hut, clear of the fire and the pot.
 - "For good" means for the rest of his life. At his farewell he walks off past his own hut, down to the village, and hands down only his newest keepsake.
 - The runners are a herder's, a weaver's and a fowler's son in turn. Three kinds are enough, so the fourth guesses as the first did.
-- On a phone whose window is at least 360 by 640, held either way, the page opens with the whole pass, the news and all three cords in view. Each cord is at least 40 pixels wide to the finger. Where the names would crowd each other, the middle one goes lower.
+- On a phone whose window is at least 360 by 640, held either way, the page opens with the whole pass, the news and all three cords in view. Each cord is at least 40 pixels wide to the finger. Where the names would crowd each other, the middle one goes lower. A cord's outline crosses no name.
 - At any width from 360 up, neither the dateline nor the news moves the pass or the cords.
 - A reload or a crash goes back to the trumpet of the errand that he was on. If the device asks for less motion, the page opens paused.
-- Tabs share one life. When one saves, the others take it up, and one that missed the save does so when its own errand ends. When two tabs race, one gift is kept, and both tabs show it.
+- Tabs share one life. When one saves, the others take it up, and one that missed the save does so when it next has something to save. When two tabs race, one gift is kept, and both tabs show it.
+- Another tab's knot, choice or memory leaves this tab's runner where he is. The end of an errand there sends him to the next trumpet, but a cord that's out stays out, unless the runner has changed or begun again.
+- An older save keeps its errand and keepsakes, with a bare cord and an empty rafter.
 - A save that can't be read starts the story from the beginning.
 - The way of knotting numbers is real. The messages, the people and the guesses are invented.
 
