@@ -39,6 +39,7 @@ h1 { color: var(--maize); font-size: 1.5rem; font-weight: 400 }
 .cords { position: absolute; inset: 5% 5% 0 13%; display: grid; grid-template-columns: repeat(3, minmax(0, 1fr)) }
 .cords button {
   all: unset;
+  position: relative;
   display: grid;
   grid-template-rows: 1fr 19cqw;
   justify-content: center;
@@ -50,8 +51,11 @@ h1 { color: var(--maize); font-size: 1.5rem; font-weight: 400 }
 }
 .cords span { grid-row: 2; align-self: center }
 .cords button:has(span) { cursor: pointer }
-.cords button:has(span):hover { outline: 2px dotted var(--sky); outline-offset: -2px }
-.cords button:focus-visible { outline: 2px solid var(--wool); outline-offset: -2px }
+
+/* An outline ends with its cord, since a name can be wider than the button. */
+.outline { position: absolute; inset: 0 0 17% }
+.cords button:has(span):hover .outline { outline: 2px dotted var(--sky); outline-offset: -2px }
+.cords button:focus-visible .outline { outline: 2px solid var(--wool); outline-offset: -2px }
 
 /* In a small close-up a name can be wider than its cord's button, so the middle one goes lower. */
 @container (max-width: 240px) {

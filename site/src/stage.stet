@@ -63,6 +63,7 @@ view Cords() {
         aria-disabled={not @is_carrying}
         on.click={playback.touch(cord.good)}
       >
+        <div class="outline"></div>
         if @is_carrying { <span>{cord.good.plural}</span> }
       </button>
     }

@@ -161,3 +161,19 @@ test "either way up, a phone has room for the longest news, beside the pictures 
     }
   }
 }
+
+test "on a phone, no touched cord's outline crosses a name" {
+  set_time_limit(120s)
+  (width, height) = each((360, 640), (844, 390))
+  tab = tab_on(2, width, height)
+  wait(4s)
+  for index, good in ["cotton plants", "pineapples", "chilies"] {
+    tab.tap("Feel the cord of {good}")
+    outline = tab.bounding_boxes(css(".cords .outline"))[index]
+    names = tab.bounding_boxes(css(".cords span"))
+    expect outline.width >= 40.0 and outline.height >= 240.0 and names.size == 3
+
+    // A name rises by four pixels when it beckons.
+    expect names.all(name => name.y - 4.0 > outline.y + outline.height)
+  }
+}
