@@ -215,7 +215,7 @@ test "a life that an earlier version saved goes on, until it's forgotten" {
 
   tab.click("Begin again")
   tab.click("Forget it all")
-  expect tab.stored(:local, "life") == `{"errand":0,"keepsakes":[]}`
+  expect tab.stored(:local, "life") == `{"errand":0,"keepsakes":[],"felt":[]}`
 }
 
 test "after his last errand, a younger runner makes something else of the same count" {
@@ -244,7 +244,9 @@ test "a second tab that's running behind takes up the gift, and doesn't save ove
 
 test "a tab that never heard of another's gift takes it up, and doesn't save over it" {
   set_time_limit(120s)
-  tab = tab_with_saved(`{"errand": 3}`)
+
+  // The first thing that it has to save is a new memory, or else the end of its errand.
+  tab = tab_with_saved(each(`{"errand": 3}`, `{"errand": 3, "felt": ["lord"]}`))
   tab.store(:unsent, "life", with_fish, is_heard: false)
   tab.click(hurry)
   expect becomes_true(30s, () => not tab.has_text(css(".dateline"), "aged 25."))
@@ -269,6 +271,31 @@ test "when two tabs are given different gifts at once, the one that was saved fi
   }
 }
 
+test "a new memory is saved at once, and doesn't send another tab back to its trumpet" {
+  set_time_limit(120s)
+  (tab, other) = (tab_with_first_bundle(), tab_with_first_bundle())
+  for _ in 0..5 { tab.click("Feel the cord of rafts") }
+  expect tab.stored(:unsent, "life") == `{"errand":0,"keepsakes":[],"felt":["raft"]}`
+  wait(1s)
+  expect other.has_text(css(".news"), "He runs with a bundle")
+
+  tab.click("Begin again")
+  tab.click("Forget it all")
+  wait(1s)
+  expect other.has_text(css(".news"), "A shell trumpet!")
+}
+
+test "a tab that never heard of another's memory keeps both that and its own gift" {
+  set_time_limit(120s)
+  tab = tab_with_saved(`{"errand": 4}`)
+  hurry_until(tab, "for once isn't running")
+  tab.store(:unsent, "life", `{"errand":4,"felt":["fish","crab"]}`, is_heard: false)
+  wait(8s)
+  expect tab.has_text(css(".news"), "leaves him a dried fish")
+  expect tab.stored(:unsent, "life")
+    == `{"errand":5,"keepsakes":[{"good":"fish"}],"felt":["fish","crab"]}`
+}
+
 test "the story goes on, with its gifts, until the browser has room to save it" {
   set_time_limit(120s)
   tab = tab_with_saved(`{"errand": 4}`)
@@ -280,7 +307,8 @@ test "the story goes on, with its gifts, until the browser has room to save it" 
 
   tab.set_storage_full(false)
   expect becomes_true(30s, () => tab.has_text(css(".dateline"), "aged 37."))
-  expect tab.stored(:unsent, "life") == `{"errand":7,"keepsakes":[{"good":"fish"}]}`
+  expect tab.stored(:unsent, "life")
+    == `{"errand":7,"keepsakes":[{"good":"fish"}],"felt":["fish","monkey","cotton"]}`
 }
 
 test "beginning again has to be confirmed, and outlasts a reload" {
@@ -305,7 +333,7 @@ test "the first errand is saved, even over a save that can't be read" {
   set_time_limit(120s)
   tab = tab_with_saved(each(none, some("knots")))
   hurry_until(tab, "He gets his breath back")
-  expect tab.stored(:unsent, "life") == `{"errand":1,"keepsakes":[]}`
+  expect tab.stored(:unsent, "life") == `{"errand":1,"keepsakes":[],"felt":["fish"]}`
 }
 
 test "it fits a phone, with cords that are wide enough for a finger" {

@@ -24,7 +24,8 @@ live older_save = storage.slot("life", Life {})
 
 // Only the :unsent area outlasts a crash. Tabs follow each other, so that one which is behind can't
 // save over a gift.
-live saved = storage.slot("life", @older_save.value, area: :unsent, on.outside_change: resume())
+live saved =
+  storage.slot("life", @older_save.value, area: :unsent, on.outside_change: follow_save())
 
 pub var story = Story(@saved.value)
 
@@ -35,7 +36,7 @@ pub var pace = if Window.matches_media("(prefers-reduced-motion: reduce)") {
 }
 
 task keep_time {
-  resume()
+  start(@saved.value)
 
   var last_frame = (await Window.next_frame()).floor()
   loop {
@@ -47,7 +48,15 @@ task keep_time {
   }
 }
 
-fn resume() { start(@saved.value) }
+// Only the end of an errand, or Begin again, sends this tab back to a trumpet.
+fn follow_save() {
+  life = @saved.value
+  if life.is_level_with(@story.life) and life != Life {} {
+    @story.take_up(life)
+  } else {
+    start(life)
+  }
+}
 
 fn start(life: Life) {
   @story = Story(life)
@@ -63,21 +72,36 @@ pub fn begin_again() {
 }
 
 fn play(ms: Int) {
-  earlier = @story
-  @story.advance(ms * @pace.pass_speed)
-  @story.daydream(ms * @pace.thumb_speed)
-  sound_changes_since(earlier)
-  if @story.life != earlier.life { save_changes_since(earlier.life) }
+  (earlier_stage, pass_ms, thumb_ms) = (@story.stage, ms * @pace.pass_speed, ms * @pace.thumb_speed)
+  change_story((edit it) => {
+    it.advance(pass_ms)
+    it.daydream(thumb_ms)
+  })
 
   has_visitor = @story.stage is :traveler_coming(_) | :heir_coming
-  if @pace == :hurried and has_visitor and @story.stage != earlier.stage { @pace = :steady }
+  if @pace == :hurried and has_visitor and @story.stage != earlier_stage { @pace = :steady }
 }
 
-// A tab that was frozen may have missed another's save. It follows that, and doesn't save over it.
-fn save_changes_since(earlier: Life) {
+// A tab that was frozen may have missed another's save. It follows that, and makes its change again
+// from there, so that neither is lost.
+fn change_story(change: fn(edit Story)) {
+  loop {
+    earlier = @story
+    change(edit @story)
+    if @story.life == earlier.life or save_changes_since(earlier.life) {
+      return sound_changes_since(earlier)
+    }
+
+    @story = earlier
+    follow_save()
+  }
+}
+
+// Returns false if it would have saved over something newer.
+fn save_changes_since(earlier: Life) -> Bool {
   later = @story.life
   @saved.change(newest => if newest == earlier { newest = copy later })
-  if @saved.value != later { resume() }
+  @saved.value == later
 }
 
 fn sound_changes_since(earlier: Story) {
@@ -86,9 +110,7 @@ fn sound_changes_since(earlier: Story) {
 
 pub fn touch(good: Good) {
   if @story.stage != :carrying { return }
-  earlier = @story
-  @story.touch(good)
-  sound_changes_since(earlier)
+  change_story((edit it) => it.touch(good))
   if @pace == :hurried { @pace = :steady }
 }
 

@@ -10,7 +10,7 @@ import ./rules/life { Life }
 fn before_and_after(life: Life, subject: Subject) -> Picture {
   var card = Picture(112, 42)
   card.box(0, 0, card.width, card.height, :sky)
-  guess = imagine(Life { errand: life.errand }, subject)
+  guess = imagine(Life { ..life, keepsakes: [] }, subject)
   card.paste_centered(Vapor(guess).condense(2, 0), 26, 21)
   card.paste_centered(Picture.parse("s..\nss.\nsss\nss.\ns.."), 56, 21)
   card.paste_centered(Vapor(imagine(life, subject)).condense(2, 0), 86, 19)

@@ -44,7 +44,7 @@ pub type Story {
   claim if @stage is :gift_given(_) | :farewell | :resting {
     @life.errand == @bearer.errand + 1
   } else {
-    @life == @bearer
+    @life.errand == @bearer.errand and @life.keepsakes == @bearer.keepsakes
   }
   claim if @stage is :traveler_coming(_) | :gift_given(_) { @bearer.age() is 19 | 28 | 40 | 49 }
   claim if @stage is :heir_coming | :farewell { @bearer.age() == 55 }
@@ -159,7 +159,7 @@ pub fn Story.is_counting(self) -> Bool { @reading is some(reading) and not readi
 // Starts down a cord, or hurries on to its next knot if he's already counting it. A touch that
 // comes just too late to hurry him does nothing.
 pub fn Story.touch(edit self, good: Good) {
-  claim @life == old @life
+  claim only_remembers(old self, self)
   claim @stage == old @stage and @stage_ms == old @stage_ms and @runner_x() == old @runner_x()
   claim if old @stage != :carrying { identical(self, old self) }
   claim if old @stage == :carrying and (old @bundle.cords).any(cord => cord.good == good) {
@@ -178,6 +178,7 @@ pub fn Story.touch(edit self, good: Good) {
 
   if @stage != :carrying { return }
   cord = @bundle.cords.first_where(cord => cord.good == good) else return
+  was_counting = @is_counting()
   if edit @reading is some(reading)
       and reading.cord.good == good
       and not reading.has_taken_shape() {
@@ -189,27 +190,61 @@ pub fn Story.touch(edit self, good: Good) {
     @reading = Reading(cord)
   }
 
-  @note_count()
+  if was_counting { @note_count() }
 }
 
 // Moves his thumb and his eyes. They go on even while the pass is paused.
 pub fn Story.daydream(edit self, ms: Tick) {
-  claim @life == old @life and @clock_ms == old @clock_ms
+  claim only_remembers(old self, self) and @clock_ms == old @clock_ms
   claim @stage == old @stage and @stage_ms == old @stage_ms and @runner_x() == old @runner_x()
   claim @reading?.cord == (old @reading)?.cord
   claim if old @reading is some(earlier) {
     @reading is some(later) and keeps_pace(earlier, later, ms)
   }
 
+  was_counting = @is_counting()
   if edit @reading is some(reading) { reading.advance(ms) }
   @gaze_ms = (@gaze_ms + if @reading is none { -ms } else { ms }).clamp(0, look_up_ms)
-  @note_count()
+  if was_counting { @note_count() }
 }
 
+// This is only for the moment that a count ends. The old man's last one stays in the sky after his
+// farewell, and the boy hasn't felt it.
 fn Story.note_count(edit self) {
-  if @reading is some(reading) and reading.is_done and not @counted.has(reading.cord.good) {
-    @counted.push(reading.cord.good)
+  reading = @reading else return
+  if not reading.is_done { return }
+  @life.remember(reading.cord.good)
+  if not @counted.has(reading.cord.good) { @counted.push(reading.cord.good) }
+}
+
+// He remembers a thing just when his thumb gets to its cord's end, and his life is otherwise the
+// same.
+spec fn only_remembers(earlier: Story, later: Story) -> Bool {
+  has_ended = earlier.is_counting() and not later.is_counting()
+  later.life == Life { ..earlier.life, felt: later.life.felt } and every good: Good {
+    later.life.remembers(good)
+      == (earlier.life.remembers(good) or (has_ended and later.reading?.cord.good == good))
   }
+}
+
+// Takes up what another tab has saved, without leaving his place on the road.
+pub fn Story.take_up(edit self, saved: Life) {
+  require saved.is_level_with(@life)
+  claim @life == saved and stands_still(old self, self)
+
+  @life = saved
+}
+
+// He's at the same spot and hour, and at the same knot of the bundle.
+spec fn stands_still(earlier: Story, later: Story) -> Bool {
+  later.life.is_level_with(earlier.life)
+    and later.bearer == earlier.bearer
+    and later.clock_ms == earlier.clock_ms
+    and later.stage == earlier.stage
+    and later.stage_ms == earlier.stage_ms
+    and later.reading == earlier.reading
+    and later.counted == earlier.counted
+    and later.gaze_ms == earlier.gaze_ms
 }
 
 pub fn Story.advance(edit self, ms: Tick) {

@@ -56,9 +56,9 @@ test "he finishes a count before he hands the bundle over" {
 test "a traveler brings what he was picturing" {
   var story = picturing(Life { errand: 1 }, :macaw)
   play_until(edit story, :traveler_coming(:good(:macaw)))
-  expect story.life == Life { errand: 1 }
+  expect story.life == Life { errand: 1, felt: [:macaw] }
   play_until(edit story, :gift_given(:good(:macaw)))
-  expect story.life == Life { errand: 2, keepsakes: [:good(:macaw)] }
+  expect story.life == Life { errand: 2, keepsakes: [:good(:macaw)], felt: [:macaw] }
   play_until(edit story, :announced)
   expect story.life.errand == 2
 }
@@ -79,7 +79,7 @@ test "the traveler at 40 brings the place, or else the good, or else doesn't com
   for (keepsakes, expected) in cases {
     var story = picturing(Life { errand: 8, keepsakes }, :crab)
     play_until(edit story, :resting)
-    expect story.life == Life { errand: 9, keepsakes: expected }
+    expect story.life == Life { errand: 9, keepsakes: expected, felt: [:crab] }
   }
 }
 
@@ -125,4 +125,25 @@ test "whichever cords are touched, each of six runners gets four new keepsakes" 
       expect Set.of(story.life.keepsakes).size == if errand == 13 { 4 } else { 5 }
     }
   }
+}
+
+test "he remembers a thing only once he has felt its cord to the end" {
+  var story = Story(Life {})
+  play_until(edit story, :carrying)
+  for _ in 0..3 { story.touch(:crab) }
+  for _ in 0..5 { story.touch(:fish) }
+  expect story.reading?.tally() == 40 and story.life.remembered() == []
+  story.touch(:fish)
+  expect story.life.remembered() == [:fish]
+  play_until(edit story, :announced)
+  expect story.life.remembered() == [:fish]
+}
+
+test "the boy remembers his keepsake if it's a thing, and not the count that's still in the sky" {
+  (newest, remembered) = each((Subject.good(:macaw), 1), (Subject.place(:sea), 0))
+  var story = Story(Life { errand: 13, keepsakes: [:good(:fish), newest] })
+  play_until(edit story, :heir_coming)
+  expect story.life.remembered() == [Good.fish, Good.monkey, Good.macaw][..2 + remembered]
+  play_until(edit story, :announced)
+  expect story.life.remembered() == [Good.macaw][..remembered]
 }
