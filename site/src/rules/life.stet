@@ -1,6 +1,7 @@
 // A runner's years on the pass. This is all that the page saves.
 import json { Json }
 import ./bundle { Good, Subject }
+import ./tying { OwnCord, OwnCount, Step }
 
 // We look in on him for one errand in every three years, from when he's 16 until he's 55.
 pub const errands_per_life = 14
@@ -13,8 +14,15 @@ const names: List<Text> = ["Waman", "Kusi", "Mayta", "Sinchi", "Rumi", "Usqu", "
 pub type Home = herder | weaver | fowler
 
 // `errand` goes on counting from one runner to the next. `keepsakes` has the oldest first. `felt`
-// has the things whose cords this runner has felt to the end.
-pub data Life { errand: Size = 0, keepsakes: List<Subject> = [], felt: List<Good> = [] }
+// has the things whose cords this runner has felt to the end. `tied` is none until he first ties a
+// knot or chooses a thing.
+pub data Life {
+  errand: Size = 0,
+  keepsakes: List<Subject> = [],
+  felt: List<Good> = [],
+  tied: OwnCord? = none,
+}
+
 Life is Json
 
 pub fn Life.generation(self) -> Size { @errand / errands_per_life }
@@ -34,7 +42,7 @@ pub fn Life.home(self) -> Home {
 // How long he takes to run from one hut to the next.
 pub fn Life.crossing_ms(self) -> Int { 26_000 + 10 * @age() * @age() }
 
-// Says whether two lives are at the same point in the story, whatever he remembers.
+// Says whether two lives are at the same point in the story, whatever he remembers or has tied.
 pub fn Life.is_level_with(self, other: Life) -> Bool {
   @errand == other.errand and @keepsakes == other.keepsakes
 }
@@ -49,6 +57,41 @@ pub fn Life.remember(edit self, good: Good) {
   }
 
   if not @felt.has(good) { @felt.push(good) }
+}
+
+// His cord starts bare, and counts the first thing that he remembers.
+pub fn Life.own_cord(self) -> OwnCord? {
+  claim (result?.count else 0) == @own_count()
+  claim if @tied is none and result is some(cord) { @remembers(cord.good) }
+
+  @tied else OwnCord { good: try @remembered().first() }
+}
+
+pub fn Life.own_count(self) -> OwnCount { @tied?.count else 0 }
+
+pub fn Life.choose(edit self, good: Good) {
+  claim identical(self, Life { ..old self, tied: @tied }) and @own_count() == old @own_count()
+  claim if @remembers(good) { @tied?.good == good } else { @tied == old @tied }
+
+  if @remembers(good) { @tied = OwnCord { good, count: @own_count() } }
+}
+
+pub fn Life.take_step(edit self, step: Step) {
+  spec wanted = match step {
+    :tie(knot) => old @own_count() + knot.worth
+    :untie(knot) => old @own_count() - knot.worth
+  }
+
+  claim identical(self, Life { ..old self, tied: @tied })
+  claim if old @own_cord() is some(cord) and 0 <= wanted <= 140 {
+    @own_count() == wanted and @tied?.good == cord.good
+  } else {
+    @tied == old @tied
+  }
+
+  cord = @own_cord() else return
+  count = step.applied_to(cord.count) else return
+  @tied = OwnCord { ..cord, count }
 }
 
 pub fn Life.keep(edit self, gift: Subject) {
@@ -73,6 +116,7 @@ pub fn Life.finish_errand(edit self) {
   claim every subject in @keepsakes { (old @keepsakes).has(subject) }
 
   // A new runner starts afresh, but for that keepsake.
+  claim @tied == if old @is_last_errand() { none } else { old @tied }
   claim every good: Good {
     @remembers(good)
       == if old @is_last_errand() {
@@ -85,6 +129,7 @@ pub fn Life.finish_errand(edit self) {
   if @is_last_errand() {
     if @keepsakes.last() is some(newest) { @keepsakes = [newest] }
     @felt = []
+    @tied = none
   }
 
   @errand += 1

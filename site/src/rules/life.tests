@@ -18,3 +18,19 @@ test "the same gift isn't kept twice" {
   life.keep(:good(:fish))
   expect life.keepsakes == [:good(:fish)]
 }
+
+test "his cord starts bare, counts only what he remembers, and keeps its knots at a new choice" {
+  var life = Life {}
+  life.take_step(:tie(:ten))
+  expect life == Life {} and life.own_cord() is none
+
+  life = Life { keepsakes: [:good(:jaguar), :place(:sea)], felt: [:monkey] }
+  expect life.own_cord() == OwnCord { good: :monkey }
+  life.take_step(:tie(:ten))
+  life.choose(:fish)
+  life.remember(:crab)
+  expect life.own_cord() == OwnCord { good: :monkey, count: 10 }
+  life.choose(:jaguar)
+  life.finish_errand()
+  expect life.own_cord() == OwnCord { good: :jaguar, count: 10 }
+}
