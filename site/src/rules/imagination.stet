@@ -1,5 +1,5 @@
 // What a runner pictures. Every figure in the sky comes from `imagine`.
-import ./bundle { Subject, for_errand }
+import ./bundle { Good, Subject, for_errand }
 import ./guesses { Figure, Piece, guess }
 import ./keepsakes { keepsake_for }
 import ./life { Home, Life }
@@ -27,6 +27,11 @@ pub proof fn the_horizon_never_passes_for_the_count(life: Life, errand: Size) {
   claim every cord in bundle.cords {
     share_no_piece(imagine(life, :place(bundle.place)), imagine(life, :good(cord.good)))
   }
+}
+
+// That goes for a cord that's in no bundle too, which is pictured over its thing's own place.
+pub proof fn no_thing_passes_for_its_place(life: Life, good: Good) {
+  claim share_no_piece(imagine(life, :place(good.place)), imagine(life, :good(good)))
 }
 
 spec fn share_no_piece(figure: Figure, other: Figure) -> Bool {

@@ -9,7 +9,7 @@ pub const slide_ms = 600
 pub const change_ms = 1200
 
 // After this a finished reading stops changing, so that a paused page has nothing to repaint.
-const settled_ms = 5000
+pub const settled_ms = 5000
 
 // He has passed `felt` knots. `idle_ms` is the time since the last of them, or since he finished.
 pub type Reading {
@@ -29,6 +29,11 @@ pub fn Reading.new(cord: Cord) -> Reading {
   claim result.cord == cord and result.felt == 0 and not result.is_done
 
   Reading { cord, knots: tie(cord.count), felt: 0, is_done: false, idle_ms: 0 }
+}
+
+pub fn Reading.finished(cord: Cord, idle_ms: Int) -> Reading {
+  knots = tie(cord.count)
+  Reading { cord, knots, felt: knots.size, is_done: true, idle_ms }
 }
 
 // What the knots that he has passed add up to. The sky shows this many clouds.

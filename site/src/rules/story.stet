@@ -1,8 +1,10 @@
 // What happens on the pass, from one trumpet to the next.
 import ./bundle { Bundle, Good, Subject }
 import ./calendar { day_ms }
+import ./interlude { Attempt, Interlude, Tying }
 import ./life { Life }
 import ./reading { Reading, keeps_pace, stops_made }
+import ./tying { Step }
 
 // Where he stands outside each of the two huts.
 pub const west_post = 240
@@ -27,8 +29,13 @@ pub type Stage =
   | farewell
   | resting
 
+fn Stage.has_visitor(self) -> Bool {
+  self is :traveler_coming(_) | :gift_given(_) | :heir_coming | :farewell
+}
+
 // `bearer` is the life as it was when this bundle came, before any gift or farewell. `counted` has
-// the cords that have been felt to their ends.
+// the cords that have been felt to their ends. Like `reading` and `gaze_ms`, it's only about the
+// bundle, and waits out an interlude.
 pub type Story {
   pub readonly life: Life,
   pub readonly bearer: Life,
@@ -39,6 +46,7 @@ pub type Story {
   pub readonly reading: Reading? = none,
   pub readonly counted: List<Good> = [],
   pub readonly gaze_ms: Int = 0,
+  pub readonly interlude: Interlude? = none,
 }
   // Each bundle ages him by exactly one errand, once it has gone on.
   claim if @stage is :gift_given(_) | :farewell | :resting {
@@ -61,6 +69,8 @@ pub type Story {
   claim if @reading is some(reading) {
     @gaze_ms == look_up_ms or (reading.felt == 0 and reading.idle_ms <= @gaze_ms)
   }
+  // No cord is out during a traveler's visit, the boy's coming or the farewell.
+  claim if @interlude is not none { @stage is :announced | :carrying | :handing_over | :resting }
 
 // Begins at dawn, with the trumpet for the life's next errand.
 pub fn Story.new(life: Life) -> Story {
@@ -146,6 +156,29 @@ pub fn Story.life_on_show(self) -> Life {
   if @stage is :gift_given(_) { @bearer } else { @life }
 }
 
+// Returns the count that's in the sky and the close view.
+pub fn Story.reading_on_show(self) -> Reading? {
+  claim if @interlude is none { result == @reading }
+  claim if @interlude is some(:tying(_)) {
+    if result is some(reading) {
+      reading.is_done
+        and reading.tally() == @life.own_count()
+        and @life.tied?.good == reading.cord.good
+    } else {
+      @life.own_count() == 0
+    }
+  }
+
+  if @interlude is some(interlude) { interlude.reading(@life) } else { @reading }
+}
+
+// With a cord out he looks right up, so that no ordinary cloud passes for one of its count.
+pub fn Story.gaze_on_show(self) -> Int {
+  claim if @reading_on_show() is some(reading) and reading.felt > 0 { result == look_up_ms }
+
+  if @interlude is none { @gaze_ms } else { look_up_ms }
+}
+
 // Returns the cord that he's feeling, and once its clouds have taken shape, the one after it.
 pub fn Story.cord_at_hand(self) -> Good {
   reading = @reading else return @bundle.cords[0].good
@@ -154,6 +187,7 @@ pub fn Story.cord_at_hand(self) -> Good {
   @bundle.cords[(last + 1) % @bundle.cords.size].good
 }
 
+pub fn Story.can_touch_bundle(self) -> Bool { @stage == :carrying and @interlude is none }
 pub fn Story.is_counting(self) -> Bool { @reading is some(reading) and not reading.is_done }
 
 // Starts down a cord, or hurries on to its next knot if he's already counting it. A touch that
@@ -161,13 +195,14 @@ pub fn Story.is_counting(self) -> Bool { @reading is some(reading) and not readi
 pub fn Story.touch(edit self, good: Good) {
   claim only_remembers(old self, self)
   claim @stage == old @stage and @stage_ms == old @stage_ms and @runner_x() == old @runner_x()
-  claim if old @stage != :carrying { identical(self, old self) }
-  claim if old @stage == :carrying and (old @bundle.cords).any(cord => cord.good == good) {
+  spec has_bundle = old @stage == :carrying and old @interlude is none
+  claim if not has_bundle { identical(self, old self) }
+  claim if has_bundle and (old @bundle.cords).any(cord => cord.good == good) {
     @reading is some(reading) and reading.cord.good == good
   }
 
   // A touch moves him on by just one knot. Any other count that it changes starts from the top.
-  spec is_hurrying = old @is_counting() and (old @reading)?.cord.good == good
+  spec is_hurrying = has_bundle and old @is_counting() and (old @reading)?.cord.good == good
   claim if @reading is some(later) {
     if is_hurrying and old @reading is some(earlier) {
       stops_made(later) == stops_made(earlier) + 1
@@ -176,7 +211,7 @@ pub fn Story.touch(edit self, good: Good) {
     }
   }
 
-  if @stage != :carrying { return }
+  if not @can_touch_bundle() { return }
   cord = @bundle.cords.first_where(cord => cord.good == good) else return
   was_counting = @is_counting()
   if edit @reading is some(reading)
@@ -198,10 +233,12 @@ pub fn Story.daydream(edit self, ms: Tick) {
   claim only_remembers(old self, self) and @clock_ms == old @clock_ms
   claim @stage == old @stage and @stage_ms == old @stage_ms and @runner_x() == old @runner_x()
   claim @reading?.cord == (old @reading)?.cord
-  claim if old @reading is some(earlier) {
+  claim if old @interlude is not none { stands_still(old self, self) }
+  claim if old @interlude is none and old @reading is some(earlier) {
     @reading is some(later) and keeps_pace(earlier, later, ms)
   }
 
+  if edit @interlude is some(interlude) { return interlude.advance(@life, ms) }
   was_counting = @is_counting()
   if edit @reading is some(reading) { reading.advance(ms) }
   @gaze_ms = (@gaze_ms + if @reading is none { -ms } else { ms }).clamp(0, look_up_ms)
@@ -227,11 +264,54 @@ spec fn only_remembers(earlier: Story, later: Story) -> Bool {
   }
 }
 
+pub fn Story.can_tie(self) -> Bool {
+  not @stage.has_visitor() and not @life.remembered().is_empty()
+}
+
+pub fn Story.take_out_own_cord(edit self) {
+  claim @life == old @life and stands_still(old self, self)
+  claim if @stage is :announced | :carrying | :handing_over | :resting
+      and any good: Good { @life.remembers(good) } {
+    @interlude is some(:tying(_))
+  } else {
+    @interlude == old @interlude
+  }
+
+  if @can_tie() { @interlude = :tying(Tying {}) }
+}
+
+pub fn Story.choose(edit self, good: Good) {
+  claim stands_still(old self, self) and @life == Life { ..old @life, tied: @life.tied }
+  claim @life.own_count() == old @life.own_count()
+
+  if @interlude is not some(:tying(_)) { return }
+  @life.choose(good)
+  @interlude = :tying(Tying {})
+}
+
+// The clouds keep their shape from one step to the next.
+pub fn Story.take_step(edit self, step: Step) {
+  claim stands_still(old self, self) and @life == Life { ..old @life, tied: @life.tied }
+
+  if edit @interlude is some(:tying(tying)) {
+    tying.latest = Attempt { step, count: @life.own_count() }
+    @life.take_step(step)
+  }
+}
+
+pub fn Story.put_away(edit self) {
+  claim @interlude is none and @life == old @life and stands_still(old self, self)
+
+  @interlude = none
+}
+
 // Takes up what another tab has saved, without leaving his place on the road.
 pub fn Story.take_up(edit self, saved: Life) {
   require saved.is_level_with(@life)
   claim @life == saved and stands_still(old self, self)
 
+  // The news of his latest step would no longer be true of the cord.
+  if saved.tied != @life.tied and edit @interlude is some(:tying(tying)) { tying.latest = none }
   @life = saved
 }
 
@@ -248,8 +328,10 @@ spec fn stands_still(earlier: Story, later: Story) -> Bool {
 }
 
 pub fn Story.advance(edit self, ms: Tick) {
-  claim @clock_ms == old @clock_ms + ms
-  claim @stage_ms == if @stage == old @stage { old @stage_ms + ms } else { 0 }
+  // A cord that's out stops the pass.
+  spec is_stopped = old @interlude is not none
+  claim if is_stopped { identical(self, old self) } else { @clock_ms == old @clock_ms + ms }
+  claim is_stopped or @stage_ms == if @stage == old @stage { old @stage_ms + ms } else { 0 }
   claim old @life.errand <= @life.errand <= old @life.errand + 1
 
   // He keeps to the cord that was touched until the next trumpet.
@@ -257,7 +339,7 @@ pub fn Story.advance(edit self, ms: Tick) {
   claim if old @reading is none and @reading is some(reading) { stops_made(reading) == 0 }
 
   // He hands the bundle over as soon as he has made the crossing and finished his count.
-  claim if old @stage == :carrying {
+  claim if old @stage == :carrying and not is_stopped {
     has_crossed = old @stage_ms + ms >= old @life.crossing_ms()
     @stage == if has_crossed and not @is_counting() { :handing_over } else { :carrying }
   }
@@ -281,9 +363,9 @@ pub fn Story.advance(edit self, ms: Tick) {
   // Who comes once the bundle has gone on.
   claim if old @stage == :handing_over and @stage != old @stage { @stage == visit_due(old self) }
 
-  // No stage is cut short, and only a count keeps the story waiting.
+  // No stage is cut short, and only a count or a cord that's out keeps the story waiting.
   claim if old @ms_left() > ms { @stage == old @stage }
-  claim if old @ms_left() <= ms and not @is_counting() { @stage != old @stage }
+  claim if old @ms_left() <= ms and not @is_counting() and not is_stopped { @stage != old @stage }
 
   // A traveler never goes by without leaving the gift.
   claim if old @stage is :traveler_coming(gift) and @stage != old @stage {
@@ -295,6 +377,7 @@ pub fn Story.advance(edit self, ms: Tick) {
     (old @life.keepsakes).has(subject) or old @stage == :traveler_coming(subject)
   }
 
+  if @interlude is not none { return }
   @clock_ms += ms
   @stage_ms += ms
   if @reading is none and @stage_ms >= patience_ms { @touch(@bundle.cords[0].good) }

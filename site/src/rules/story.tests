@@ -147,3 +147,35 @@ test "the boy remembers his keepsake if it's a thing, and not the count that's s
   play_until(edit story, :announced)
   expect story.life.remembered() == [Good.macaw][..remembered]
 }
+
+test "putting his cord away returns to the very same story, partway through a count" {
+  var story = picturing(Life { errand: 1 }, :monkey)
+  for _ in 0..4 { story.touch(:jaguar) }
+  var undisturbed = copy story
+
+  story.take_out_own_cord()
+  for _ in 0..5 { story.take_step(:tie(:one)) }
+  story.touch(:macaw)
+  play(edit story, 60_000)
+  expect story.reading_on_show()?.cord == bundle.Cord { good: :monkey, count: 5 }
+  story.put_away()
+  undisturbed.take_up(story.life)
+  expect story == undisturbed and story.reading_on_show()?.tally() == 30
+
+  play_until(edit story, :gift_given(:good(:jaguar)))
+  expect story.life.own_count() == 5
+}
+
+test "his cord can be taken out at any stage but a visit's or a farewell's" {
+  var story = Story(Life { errand: 11, felt: [:fish] }), refused = Set<Stage>()
+  while story.bearer.errand < 14 {
+    story.take_out_own_cord()
+    if story.interlude is none { refused.add(story.stage) }
+    story.put_away()
+    play(edit story, 1000)
+  }
+
+  lord = Subject.good(:lord)
+  expect refused
+    == Set.of([Stage.traveler_coming(lord), :gift_given(lord), :heir_coming, :farewell])
+}

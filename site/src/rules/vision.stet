@@ -12,13 +12,18 @@ pub data Change { from: Figure? = none, to: Figure? = none, share: F64 = 1.0 }
 
 // A count takes shape once it's finished, and takes another when a gift or a new runner comes.
 pub fn change_in(story: Story, subject: Subject) -> Change {
-  spec is_counted = story.reading?.is_done == true
+  spec is_counted = story.reading_on_show()?.is_done == true
   spec is_retold = story.stage is :gift_given(_) | :farewell
   claim result.to == if is_counted { some(imagine(story.life, subject)) } else { none }
   claim result.from == if is_retold { some(imagine(story.bearer, subject)) } else { none }
 
   // Nothing is left of the earlier shape after two seconds.
-  spec changing_ms = if is_retold { story.stage_ms } else { story.reading?.idle_ms else 0 }
+  spec changing_ms = if is_retold {
+    story.stage_ms
+  } else {
+    story.reading_on_show()?.idle_ms else 0
+  }
+
   claim if changing_ms >= 2000 { result.share == 1.0 }
 
   // He never pictures a shape that he hasn't seen. What fades at a farewell is the old man's.
@@ -31,7 +36,7 @@ pub fn change_in(story: Story, subject: Subject) -> Change {
     is_real(result.to, subject) and (result.from is none or is_real(result.from, subject))
   }
 
-  reading = story.reading else return Change {}
+  reading = story.reading_on_show() else return Change {}
   if not reading.is_done { return Change {} }
   to = imagine(story.life, subject)
   if story.stage is :gift_given(_) | :farewell {
@@ -72,20 +77,26 @@ fn having_touched(take story: Story, good: Good) -> Story {
 
 // How far the distant place has risen from behind the hills, from 0 to 1. It sinks as he rests.
 pub fn rise_of_place(story: Story) -> F64 {
-  spec has_settled = story.reading is some(felt) and felt.is_done and felt.idle_ms >= 2000
-  claim if has_settled and story.stage != :resting { result == 1.0 }
+  spec has_settled = story.reading_on_show() is some(felt) and felt.is_done and felt.idle_ms >= 2000
+  claim if has_settled and (story.stage != :resting or story.interlude is not none) {
+    result == 1.0
+  }
 
-  reading = story.reading else return 0.0
+  reading = story.reading_on_show() else return 0.0
   if not reading.is_done { return 0.0 }
-  share_after(if story.stage == :resting { story.ms_left() } else { reading.idle_ms })
+  share_after(if is_fading(story) { story.ms_left() } else { reading.idle_ms })
 }
 
 // How solid the counted clouds are, from 0 to 1. They all fade together before the next trumpet.
 pub fn solidity(story: Story) -> F64 {
-  claim if story.stage != :resting or story.ms_left() >= 2000 { result == 1.0 }
+  claim if story.stage != :resting or story.ms_left() >= 2000 or story.interlude is not none {
+    result == 1.0
+  }
 
-  if story.stage == :resting { share_after(story.ms_left()) } else { 1.0 }
+  if is_fading(story) { share_after(story.ms_left()) } else { 1.0 }
 }
+
+fn is_fading(story: Story) -> Bool { story.stage == :resting and story.interlude is none }
 
 fn share_after(ms: Int) -> F64 {
   claim if ms >= change_ms { result == 1.0 }

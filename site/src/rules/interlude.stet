@@ -1,0 +1,29 @@
+// A cord that he has out while the story stands still.
+import ./life { Life }
+import ./reading { Reading, settled_ms }
+import ./tying { OwnCount, Step }
+
+// A step that was asked for, and what his cord said before it.
+pub data Attempt { step: Step, count: OwnCount }
+
+// `pictured_ms` is how long the thing that his cord counts has been in the sky.
+pub data Tying { latest: Attempt? = none, pictured_ms: Int = 0 }
+
+pub type Interlude = tying(Tying)
+
+// He needn't feel his own cord to know what it says. A bare one has nothing to read.
+pub fn Interlude.reading(self, life: Life) -> Reading? {
+  match self {
+    :tying(tying) => Reading.finished(try life.tied?.message(), tying.pictured_ms)
+  }
+}
+
+pub fn Interlude.advance(edit self, life: Life, ms: Int) {
+  match edit self {
+    :tying(tying) => tying.pictured_ms = if life.own_count() == 0 {
+      0
+    } else {
+      min(tying.pictured_ms + ms, settled_ms)
+    }
+  }
+}
