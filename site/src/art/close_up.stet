@@ -1,4 +1,4 @@
-// The panel beside the pass. It shows the bundle while he has it, and an emblem at other times.
+// The panel beside the pass. It shows any cords that he has in hand, and an emblem at other times.
 import ../rules/life { Home }
 import ../rules/sights { Thing }
 import ../rules/story { Story }
@@ -32,6 +32,7 @@ table pet_of(home: Home) -> Thing {
 }
 
 fn emblem_for(story: Story) -> Picture? {
+  if story.interlude is not none { return none }
   flame = familiar_sprite(:flame)
   match story.stage {
     :carrying | :handing_over => none

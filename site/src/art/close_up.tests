@@ -117,3 +117,20 @@ test "the trumpet, the fire, every pet and every gift stand out whole in the clo
 
   expect spoiled == []
 }
+
+test "his own cord hangs alone, and shows each count as soon as it's tied, with its numeral" {
+  set_time_limit(120s)
+  var story = Story(Life { felt: [:fish] })
+  story.take_out_own_cord()
+  for count in 0..=140 {
+    frame = draw_close_up(story)
+    expect read_cord(frame, 1, :wool) == count and frame.at(69, 20) == :berry
+    expect read_cord(frame, 0, :maize) == 0 and read_cord(frame, 2, :sky) == 0
+
+    var foot = Picture(128, 48)
+    foot.box(0, 0, foot.width, foot.height, :night)
+    foot.paste_centered(numeral(count, :wool).enlarged(2), 69, 8)
+    expect cropped(frame, 0, 222, 128, 48) == foot
+    story.take_step(:tie(:one))
+  }
+}

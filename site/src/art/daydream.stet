@@ -40,7 +40,7 @@ fn rounded(amount: F64) -> Int {
 }
 
 pub fn draw_count(edit frame: Picture, story: Story) {
-  reading = story.reading else return
+  reading = story.reading_on_show() else return
   beat = story.clock_ms / beat_ms
   spots = arrange(reading.cord.count, reading.tally(), beat)
   zoom = spots.first()?.zoom else return
@@ -55,7 +55,7 @@ pub fn draw_count(edit frame: Picture, story: Story) {
 pub fn draw_place(edit frame: Picture, story: Story, camera: Int) {
   rise = rise_of_place(story)
   if rise == 0.0 { return }
-  place = story.bundle.place
+  place = story.reading_on_show()?.cord.good.place else return
   (speed, heave) = motion_of(place)
   tile = blend(change_in(story, :place(place))).condense(place_zoom, story.clock_ms / beat_ms / 2)
   wash = unwashed.toward(Wash(tint_of(place)), 4)

@@ -2,8 +2,11 @@ import ../rules/bundle { Good, Subject, for_errand }
 import ../rules/flock { figure_height }
 import ../rules/helpers { picturing, play, play_until }
 import ../rules/imagination { imagine }
+import ../rules/knots { Count }
 import ../rules/life { Life }
 import ../rules/narration { ingredients }
+import ../rules/story { Stage }
+import ../rules/tying { OwnCord }
 import ./helpers as art_helpers { collage, count_patches, cropped, has_shape_of, is_at, shows }
 import ./pass { draw_pass }
 import ./scenery { Scenery }
@@ -175,4 +178,55 @@ fn drift_on(errand: Size, place: Place) -> (Int, Bool) {
 test "the sea is a terrace that moves, and Cusco stands still" {
   expect drift_on(0, :sea) == (14, true)
   expect drift_on(3, :cusco) == (0, false)
+}
+
+// Reads back that the pass has just `count` of a figure, and no other cloud, over a place.
+fn expect_sky(scenery: Scenery, story: Story, count: Count, figure: Figure, place: Figure) {
+  expect not find_on_horizon(scenery, story, place).is_empty()
+  var layer = Picture(pass_width, sky_height)
+  draw_count(edit layer, story)
+  expect count_patches(pass_width, sky_height, (x, y) => layer.at(x, y) is not none) == count
+
+  var sky = cropped(draw_pass(scenery, story), 0, 0, pass_width, sky_height)
+  expect is_at(sky, layer, 0, 0)
+  for spot in arrange(count, count, story.clock_ms / beat_ms) {
+    expect has_shape_of(
+      collage(figure),
+      spot.zoom,
+      (x, y) => layer.at(spot.x + x, spot.y + y) is some(:wool | :maize | :sky),
+    )
+    sky.box(spot.x, spot.y, figure_width * spot.zoom, figure_height * spot.zoom, :night)
+  }
+
+  expect not shows(sky, Picture.parse("w"))
+}
+
+test "at any stage, the sky follows his own cord within two seconds, over the thing's own place" {
+  set_time_limit(120s)
+
+  // The bundle is from the desert, and the stage is all but over, when a rest's clouds have faded.
+  (scenery, life) = (Scenery(), Life { errand: 2, keepsakes: [:good(:jaguar)], felt: [:fish] })
+  var story = Story(life)
+  play_until(edit story, each(Stage.announced, Stage.carrying, Stage.handing_over, Stage.resting))
+  play(edit story, story.ms_left() - 100)
+  story.take_out_own_cord()
+  for _ in 0..23 { story.take_step(:tie(:one)) }
+  play(edit story, 2000)
+  expect_sky(scenery, story, 23, imagine(life, :good(:fish)), imagine(life, :place(:sea)))
+  story.take_step(:tie(:hundred))
+  expect_sky(scenery, story, 123, imagine(life, :good(:fish)), imagine(life, :place(:sea)))
+  story.choose(:jaguar)
+  play(edit story, 2000)
+  expect_sky(scenery, story, 123, imagine(life, :good(:jaguar)), imagine(life, :place(:forest)))
+}
+
+test "a bare cord clears the sky of the bundle's figures, and of its own" {
+  var story = picturing(Life { tied: OwnCord { good: :fish, count: each(0, 1) } }, :fish)
+  story.take_out_own_cord()
+  play(edit story, 2000)
+  story.take_step(:untie(:one))
+  var layer = Picture(pass_width, pass_height)
+  draw_place(edit layer, story, 0)
+  draw_count(edit layer, story)
+  expect layer == Picture(pass_width, pass_height)
 }

@@ -1,4 +1,5 @@
 // The bundle as he holds it: three cords that hang from a fourth, and his thumb on one of them.
+// A cord that's in no bundle hangs there alone.
 import ../rules/bundle { Cord }
 import ../rules/knots { Knot, tie }
 import ../rules/reading { Reading, slide_ms }
@@ -13,6 +14,7 @@ const cord_end = 222
 // The buttons in style.css lie over these.
 const cord_xs = [34, 69, 104]
 const cord_inks = [Ink.maize, Ink.berry, Ink.sky]
+const middle = 1
 
 // Gives where the first knot of a kind is tied, and how far apart the rest are.
 table zone_of(knot: Knot) -> (Int, Int) {
@@ -97,23 +99,37 @@ pub fn draw_khipu(edit frame: Picture, story: Story) {
     }
   }
 
-  for index, cord in reverse story.bundle.cords { draw_cord(edit frame, story, index, cord) }
+  if story.interlude is none {
+    for index, cord in reverse story.bundle.cords { draw_cord(edit frame, story, index, cord) }
+  } else if story.reading_on_show() is some(reading) {
+    draw_cord(edit frame, story, middle, reading.cord)
+  } else {
+    draw_bare_cord(edit frame, cord_xs[middle], cord_inks[middle], y => sway(story, middle, y))
+    draw_numeral(edit frame, story, cord_xs[middle], 0, :wool)
+  }
 }
 
-fn draw_cord(edit frame: Picture, story: Story, index: Int, cord: Cord) {
-  (x, ink) = (cord_xs[index], cord_inks[index])
+fn draw_bare_cord(edit frame: Picture, x: Int, ink: Ink, sway_at: fn(Int) -> Int) {
   for y in cord_top..cord_end {
     for strand in -1..=1 {
-      frame.dot(
-        x + sway(story, index, y) + strand,
-        y,
-        if (y + strand) % 4 == 0 { :earth } else { ink },
-      )
+      frame.dot(x + sway_at(y) + strand, y, if (y + strand) % 4 == 0 { :earth } else { ink })
     }
   }
 
   frame.box(x - 3, cord_top - 4, 7, 8, ink)
-  reading = if story.reading?.cord == cord { story.reading } else { none }
+}
+
+// Under a lone cord it goes a little higher, to leave room for the choice of what that counts.
+fn draw_numeral(edit frame: Picture, story: Story, x: Int, number: Int, ink: Ink) {
+  drop = if story.interlude is none { 13 } else { 8 }
+  frame.paste_centered(numeral(number, ink).enlarged(2), x, cord_end + drop)
+}
+
+fn draw_cord(edit frame: Picture, story: Story, index: Int, cord: Cord) {
+  (x, ink) = (cord_xs[index], cord_inks[index])
+  draw_bare_cord(edit frame, x, ink, y => sway(story, index, y))
+  shown = story.reading_on_show()
+  reading = if shown?.cord == cord { shown } else { none }
   knots = tie(cord.count)
   for number, y in heights_of(knots) {
     knot =
@@ -127,9 +143,9 @@ fn draw_cord(edit frame: Picture, story: Story, index: Int, cord: Cord) {
       frame.paste(hand.outlined(), x + sway(story, index, y) - 2, y - 5, unwashed)
     }
 
-    frame.paste_centered(numeral(current.tally(), :wool).enlarged(2), x, cord_end + 13)
+    draw_numeral(edit frame, story, x, current.tally(), :wool)
   } else if story.counted.has(cord.good) {
-    frame.paste_centered(numeral(cord.count, ink).enlarged(2), x, cord_end + 13)
+    draw_numeral(edit frame, story, x, cord.count, ink)
   }
 }
 
