@@ -2,7 +2,10 @@
 import ./bundle { Cord, Subject }
 import ./calendar { lighting_at, season_at }
 import ./imagination { imagine }
+import ./interlude { Attempt, Interlude }
 import ./keepsakes { keepsake_for }
+import ./knots { max_count }
+import ./life { Life }
 import ./reading { Reading }
 import ./sights { Shape }
 import ./story { Story }
@@ -14,6 +17,7 @@ pub fn dateline(story: Story) -> Text {
 }
 
 pub fn news(story: Story) -> Text {
+  if story.interlude is some(interlude) { return news_during(interlude, story.life) }
   name = story.bearer.name()
   match story.stage {
     :announced => "A shell trumpet! Someone is bringing word from {story.bundle.place.title}."
@@ -42,6 +46,42 @@ fn invitation(story: Story) -> Text {
     2 => "There are two more cords to feel."
     else =>
       "He runs with a bundle from {story.bundle.place.title}. Touch a cord to count it with him."
+  }
+}
+
+fn news_during(interlude: Interlude, life: Life) -> Text {
+  match interlude {
+    :tying(tying) => if tying.latest is some(attempt) {
+      outcome_of(attempt)
+    } else if life.own_count() == 0 {
+      "{life.name()}'s own cord is bare. Choose what it counts, and tie some knots."
+    } else {
+      "This is {life.name()}'s own cord. It will hang on the rafter when he goes."
+    }
+  }
+}
+
+fn outcome_of(attempt: Attempt) -> Text {
+  (step, count) = (attempt.step, attempt.count)
+  if step.applied_to(count) is none {
+    return match step {
+      :tie(knot) => "He can't tie a {knot.name}. That would go above {max_count}, which is all that his sky holds."
+      :untie(knot) => "He can't untie a {knot.name}. That would go below 0, which is a bare cord."
+    }
+  }
+
+  exchanges = step.exchanges(count)
+  match (step, exchanges.ones_and_ten, exchanges.tens_and_hundred) {
+    (:tie(knot), false, false) => "He ties a {knot.name}."
+    (:tie(_), true, false) => "He ties a tenth one, and the ten ones become a ten."
+    (:tie(_), false, true) => "He ties a tenth ten, and the ten tens become a hundred."
+    (:tie(_), true, true) =>
+      "He ties a tenth one. Ten ones become a ten, and ten tens become a hundred."
+    (:untie(knot), false, false) => "He unties a {knot.name}."
+    (:untie(_), true, false) => "He breaks a ten into ten ones, and unties one of them."
+    (:untie(_), false, true) => "He breaks a hundred into ten tens, and unties one of them."
+    (:untie(_), true, true) =>
+      "He breaks a hundred into ten tens, and a ten into ten ones, and unties a one."
   }
 }
 
