@@ -72,7 +72,7 @@ h1 { color: var(--maize); font-size: 1.5rem; font-weight: 400 }
 
 /* Its room doesn't depend on its words, so they can't move the picture. */
 .dateline { flex: 1 1 20em; overflow: hidden; white-space: nowrap; text-overflow: ellipsis }
-.news { padding: .35rem .75rem; background: var(--slate); outline: 2px solid var(--slate) }
+.news { padding: .625rem .75rem; background: var(--slate); outline: 2px solid var(--slate) }
 
 /* The height is set, so that what's below doesn't jump as the words change. */
 .thoughts { display: grid; grid-template-columns: 1fr 1fr; align-content: start; gap: 1rem 2.5rem; min-height: 8rem; padding: .75rem }
@@ -86,6 +86,38 @@ h2 { color: var(--maize); font-size: 1.6rem; font-weight: 400 }
 .controls button { min-height: 2rem; padding: 0 .75rem; border: 2px solid var(--slate); background: none; box-shadow: none; color: var(--wool); font-size: 1rem }
 .controls button:hover { border-color: var(--sky) }
 .controls button[aria-pressed=true] { border-color: var(--maize); background: var(--maize); color: var(--night) }
+.controls button[aria-disabled=true] { opacity: .5; cursor: default }
+
+/* These buttons sit at the end of the news, under the close-up. */
+.in-hand { float: right; flex-wrap: nowrap; gap: 2px; width: calc(100% * 128 / 608); height: 2.75rem; background: var(--night) }
+.in-hand button { flex: 1; min-width: 0; height: 100%; color: var(--maize); line-height: 1; white-space: normal }
+
+/* The rows are level with the hundreds, the tens and the ones in src/art/khipu.stet. */
+#own-cord { position: absolute; inset: 0; outline-offset: -2px }
+.steps { position: absolute; inset-inline: 13% 5%; display: flex; justify-content: space-between; translate: 0 -50% }
+.steps-hundred { top: 17% }
+.steps-ten { top: 40% }
+.steps-one { top: 70% }
+.controls .steps button {
+  width: max(42px, 22cqw);
+  height: max(42px, 18cqw);
+  padding: 0;
+  background: var(--night);
+  touch-action: manipulation;
+  user-select: none;
+}
+#own-cord select {
+  position: absolute;
+  inset: 93.5% 5% auto 13%;
+  translate: 0 -50%;
+  width: 82%;
+  height: max(40px, 18cqw);
+  min-height: 0;
+  border: 2px solid var(--slate);
+  background-color: var(--night);
+  color: var(--wool);
+  font-size: 1rem;
+}
 
 .wall, main > footer { margin-top: .5rem; padding: 1rem .75rem; border-top: 2px dotted var(--slate) }
 .wall ul { display: flex; flex-wrap: wrap; gap: 1rem; padding: .5rem 0 0; list-style: none }
@@ -114,13 +146,14 @@ main > footer { display: flex; flex-wrap: wrap; align-items: center; justify-con
   main {
     --header-height: 5.25rem;
     --height-left: calc(100svh - var(--header-height) - 100vw * 270 / 480 - 4px);
-    grid-template: auto auto auto 1fr / min(var(--cords-width), 54%) minmax(0, 1fr);
+    grid-template: auto auto auto auto 1fr / min(var(--cords-width), 54%) minmax(0, 1fr);
   }
   .dateline { flex-basis: 100% }
   .pass { grid-column: 1 / -1 }
-  .close-up { grid-area: 3 / 1 / 5; margin-top: 2px }
-  .news { grid-area: 3 / 2; min-height: calc(4lh + .7rem) }
-  .thoughts { grid-area: 4 / 2; grid-template-columns: minmax(0, 1fr) }
+  .close-up { grid-area: 3 / 1 / 6; margin-top: 2px }
+  .in-hand { grid-area: 3 / 2; width: auto }
+  .news { grid-area: 4 / 2; padding-block: .35rem; min-height: calc(4lh + .7rem) }
+  .thoughts { grid-area: 5 / 2; grid-template-columns: minmax(0, 1fr) }
 }
 
 /* On its side, the cords are as tall as the pass and the news together. */
@@ -135,6 +168,7 @@ main > footer { display: flex; flex-wrap: wrap; align-items: center; justify-con
   .dateline { flex-basis: 0; max-height: 2lh; line-height: 1.15; white-space: normal }
   .pass { grid-area: 2 / 2 }
   .close-up { grid-area: 2 / 3 / 4; margin-top: 0 }
-  .news { grid-area: 3 / 2; align-content: center; min-height: 0; padding-block: 0; line-height: 1.25 }
+  .in-hand { grid-area: 3 / 2; justify-self: end; width: 7rem; height: 2.5rem }
+  .news { grid-area: 3 / 2; align-content: center; min-height: 0; margin-right: calc(7rem + 2px); padding-block: 0; line-height: 1.25 }
   .thoughts { grid-area: 4 / 1 / auto / -1; grid-template-columns: 1fr 1fr }
 }

@@ -1,6 +1,7 @@
 import widgets/dialog
 import ./audio { BrowserSpeaker, Speaker }
 import ./captions { Captions }
+import ./own_cord { TakeOutOrPutAway }
 import ./playback
 import ./rules/narration
 import ./stage { Stage }
@@ -35,6 +36,7 @@ view Page() {
       <Controls/>
     </header>
     <Stage/>
+    <TakeOutOrPutAway/>
     <Captions/>
     <Wall life={playback.story.life}/>
     <footer>
@@ -48,11 +50,21 @@ view Page() {
 }
 
 view Controls() {
+  live is_stopped = playback.story.interlude is not none
+
   <div class="controls">
-    <button aria-pressed={playback.pace == :paused} on.click={playback.toggle(:paused)}>
+    <button
+      aria-pressed={playback.pace == :paused}
+      aria-disabled={@is_stopped}
+      on.click={playback.toggle(:paused)}
+    >
       "Pause"
     </button>
-    <button aria-pressed={playback.pace == :hurried} on.click={playback.toggle(:hurried)}>
+    <button
+      aria-pressed={playback.pace == :hurried}
+      aria-disabled={@is_stopped}
+      on.click={playback.toggle(:hurried)}
+    >
       "Hurry to the next visitor"
     </button>
     <button aria-pressed={audio.is_on} on.click={audio.toggle()}>"Sound"</button>

@@ -1,9 +1,9 @@
 import test_tabs { BrowserTab, TestColor, becomes_true, css, open_blank_tab, wait }
+import ./helpers { hurry, hurry_until }
 import ./rules/cues { Cue }
 
 with test_tabs
 
-const hurry = "Hurry to the next visitor"
 const with_fish = `{"errand":5,"keepsakes":[{"good":"fish"}]}`
 const wool = TestColor { r: 0xf8, g: 0xf0, b: 0xdc, a: 255 }
 
@@ -29,11 +29,6 @@ fn tab_with_saved(life: Str?) -> BrowserTab {
   tab.store(:unsent, "life", life, is_heard: false)
   tab.reload()
   tab
-}
-
-fn hurry_until(tab: BrowserTab, news: Str) {
-  tab.click(hurry)
-  expect becomes_true(30s, () => tab.has_text(css(".news"), news))
 }
 
 // Looks at the middle of each of the forty patches of sky that a herd can have.

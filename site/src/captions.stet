@@ -7,17 +7,19 @@ import ./rules/imagination { imagine }
 import ./rules/narration
 
 pub view Captions() {
+  live reading = playback.story.reading_on_show()
+
   <p class="news" role="status">{narration.news(playback.story)}</p>
-  <div class="thoughts" aria-live="polite" aria-busy={playback.story.is_counting()}>
-    if playback.story.reading is some(reading) {
+  <div class="thoughts" aria-live="polite" aria-busy={@reading?.is_done == false}>
+    if @reading is some(reading) {
       <section id="count">
         <h2>{narration.headline(reading)}</h2>
         if reading.is_done { <Thought subject={:good(reading.cord.good)}/> }
       </section>
       if reading.is_done {
         <section id="place">
-          <h2>"from {playback.story.bundle.place.title}"</h2>
-          <Thought subject={:place(playback.story.bundle.place)}/>
+          <h2>"from {reading.cord.good.place.title}"</h2>
+          <Thought subject={:place(reading.cord.good.place)}/>
         </section>
       }
     } else {

@@ -5,6 +5,7 @@ import ./rules/bundle { Good }
 import ./rules/cues { cue_between }
 import ./rules/life { Life }
 import ./rules/story { Story }
+import ./rules/tying { Step }
 
 // Thirty pictures a second are plenty for pixels, and spare a battery.
 const shortest_frame_ms = 28
@@ -109,11 +110,25 @@ fn sound_changes_since(earlier: Story) {
 }
 
 pub fn touch(good: Good) {
-  if @story.stage != :carrying { return }
+  if not @story.can_touch_bundle() { return }
   change_story((edit it) => it.touch(good))
+  end_hurry()
+}
+
+pub fn take_out_own_cord() {
+  @story.take_out_own_cord()
+  end_hurry()
+}
+
+pub fn choose(good: Good) { change_story((edit it) => it.choose(good)) }
+pub fn take_step(step: Step) { change_story((edit it) => it.take_step(step)) }
+pub fn put_away() { @story.put_away() }
+
+fn end_hurry() {
   if @pace == :hurried { @pace = :steady }
 }
 
 pub fn toggle(chosen: Pace) {
+  if @story.interlude is not none { return }
   @pace = if @pace == chosen { :steady } else { chosen }
 }

@@ -4,6 +4,7 @@ import ./art/close_up { draw_close_up }
 import ./art/pass { draw_pass }
 import ./art/scenery { Scenery }
 import ./canvas
+import ./own_cord { TyingControls }
 import ./playback
 
 fn animate_pass(element: HTMLCanvasElement) {
@@ -45,7 +46,10 @@ pub view Stage() {
         aria-label="A close view of what he has at hand"
         on.mount={await animate_close_up(element)}
       ></canvas>
-      <Cords/>
+      match playback.story.interlude {
+        none => <Cords/>
+        some(:tying(_)) => <TyingControls/>
+      }
     </div>
   </div>
 }

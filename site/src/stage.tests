@@ -1,16 +1,10 @@
-import test_tabs { BoundingBox, BrowserTab, TestColor, becomes_true, css, open_blank_tab, wait }
+import test_tabs { BoundingBox, BrowserTab, becomes_true, css, wait }
+import ./helpers { herd_size, is_inside, is_wool_at, tab_with }
 
 with test_tabs
 
 fn tab_on(errand: Int, width: Int, height: Int) -> BrowserTab {
-  tab = open_blank_tab()
-  tab.resize(width, height)
-  if min(width, height) < 500 { tab.add_touch_screen() }
-  tab.set_frame_rate(4)
-  tab.visit("/")
-  tab.store(:unsent, "life", "\{\"errand\": {errand}}", is_heard: false)
-  tab.reload()
-  tab
+  tab_with("\{\"errand\": {errand}}", width: width, height: height)
 }
 
 fn pass_and_cords(tab: BrowserTab) -> List<BoundingBox> {
@@ -77,25 +71,11 @@ test "at 1280 by 800 the canvases are at twice their size, between the header an
   expect (news.x, news.y, news.width) == (32.0, 588.0, 1216.0)
 }
 
-fn is_inside(box: BoundingBox, width: Int, height: Int) -> Bool {
-  box.x >= 0.0
-    and box.y >= 0.0
-    and box.x + box.width <= F64(width)
-    and box.y + box.height <= F64(height)
-}
-
 // Returns the parts of the stage that a window of this size cuts off. The close-up has the
 // numerals.
 fn cut_off(tab: BrowserTab, width: Int, height: Int) -> List<Text> {
   parts: List<Text> = ["#pass", ".news", "#close-up", ".cords button", ".cords span"]
   parts.filter(part => not tab.bounding_boxes(css(part)).all(box => is_inside(box, width, height)))
-}
-
-// Says whether one of a canvas's own pixels is white, however large it's shown.
-fn is_wool_at(tab: BrowserTab, canvas: Str, x: Int, y: Int) -> Bool {
-  zoom = tab.bounding_box(css(canvas)).height / 270.0
-  tab.color_at(css(canvas), (F64(x) + 0.5) * zoom, (F64(y) + 0.5) * zoom)
-    == TestColor { r: 0xf8, g: 0xf0, b: 0xdc, a: 255 }
 }
 
 test "a phone shows all 32 pineapples and their cord together, with no scrolling" {
@@ -112,10 +92,9 @@ test "a phone shows all 32 pineapples and their cord together, with no scrolling
   expect pass_and_cords(tab) == untouched and cut_off(tab, width, height) == []
   expect tab.texts(css("#count h2")) == ["32 pineapples"]
 
-  // These are the forty patches of sky that a herd can have, and the tops of the 3 and the 2.
-  patches = List.filled_by(40, index => (33 + index % 10 * 46, 23 + index / 10 * 34))
-  expect patches.count(((x, y)) => [-3, 0, 4].any(aside => is_wool_at(tab, "#pass", x + aside, y)))
-    == 32
+  expect herd_size(tab) == 32
+
+  // These are the tops of the 3 and the 2.
   expect [64, 72].all(x => is_wool_at(tab, "#close-up", x, 230))
 }
 
