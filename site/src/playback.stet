@@ -55,7 +55,9 @@ fn follow_save() {
   if life.is_level_with(@story.life) and life != Life {} {
     @story.take_up(life)
   } else {
+    earlier = @story
     start(life)
+    @story.keep_cord_out(earlier)
   }
 }
 

@@ -315,6 +315,19 @@ pub fn Story.take_up(edit self, saved: Life) {
   @life = saved
 }
 
+// Another tab has moved the story on. It shouldn't take a cord out of the same runner's hands.
+pub fn Story.keep_cord_out(edit self, earlier: Story) {
+  claim @life == old @life and stands_still(old self, self)
+
+  is_same_runner =
+    @life.generation() == earlier.life.generation() and @life.errand >= earlier.life.errand
+  if not is_same_runner { return }
+  match earlier.interlude {
+    some(:tying(_)) => @take_out_own_cord()
+    none => {}
+  }
+}
+
 // He's at the same spot and hour, and at the same knot of the bundle.
 spec fn stands_still(earlier: Story, later: Story) -> Bool {
   later.life.is_level_with(earlier.life)
