@@ -210,7 +210,7 @@ test "a life that an earlier version saved goes on, until it's forgotten" {
 
   tab.click("Begin again")
   tab.click("Forget it all")
-  expect tab.stored(:local, "life") == `{"errand":0,"keepsakes":[],"felt":[]}`
+  expect tab.stored(:local, "life") == `{"errand":0,"keepsakes":[],"felt":[],"rafter":[]}`
 }
 
 test "after his last errand, a younger runner makes something else of the same count" {
@@ -270,7 +270,7 @@ test "a new memory is saved at once, and doesn't send another tab back to its tr
   set_time_limit(120s)
   (tab, other) = (tab_with_first_bundle(), tab_with_first_bundle())
   for _ in 0..5 { tab.click("Feel the cord of rafts") }
-  expect tab.stored(:unsent, "life") == `{"errand":0,"keepsakes":[],"felt":["raft"]}`
+  expect tab.stored(:unsent, "life") == `{"errand":0,"keepsakes":[],"felt":["raft"],"rafter":[]}`
   wait(1s)
   expect other.has_text(css(".news"), "He runs with a bundle")
 
@@ -288,7 +288,7 @@ test "a tab that never heard of another's memory keeps both that and its own gif
   wait(8s)
   expect tab.has_text(css(".news"), "leaves him a dried fish")
   expect tab.stored(:unsent, "life")
-    == `{"errand":5,"keepsakes":[{"good":"fish"}],"felt":["fish","crab"]}`
+    == `{"errand":5,"keepsakes":[{"good":"fish"}],"felt":["fish","crab"],"rafter":[]}`
 }
 
 test "the story goes on, with its gifts, until the browser has room to save it" {
@@ -303,7 +303,7 @@ test "the story goes on, with its gifts, until the browser has room to save it" 
   tab.set_storage_full(false)
   expect becomes_true(30s, () => tab.has_text(css(".dateline"), "aged 37."))
   expect tab.stored(:unsent, "life")
-    == `{"errand":7,"keepsakes":[{"good":"fish"}],"felt":["fish","monkey","cotton"]}`
+    == `{"errand":7,"keepsakes":[{"good":"fish"}],"felt":["fish","monkey","cotton"],"rafter":[]}`
 }
 
 test "beginning again has to be confirmed, and outlasts a reload" {
@@ -328,7 +328,7 @@ test "the first errand is saved, even over a save that can't be read" {
   set_time_limit(120s)
   tab = tab_with_saved(each(none, some("knots")))
   hurry_until(tab, "He gets his breath back")
-  expect tab.stored(:unsent, "life") == `{"errand":1,"keepsakes":[],"felt":["fish"]}`
+  expect tab.stored(:unsent, "life") == `{"errand":1,"keepsakes":[],"felt":["fish"],"rafter":[]}`
 }
 
 test "it fits a phone, with cords that are wide enough for a finger" {

@@ -36,6 +36,8 @@ Subject is Json
 pub data Cord { key good: Good, count: Count }
 pub data Bundle { place: Place, cords: List<Cord> }
 
+Cord is Json
+
 // Returns the bundle for an errand. They're numbered from 0, across all the runners' lives.
 pub fn for_errand(errand: Size) -> Bundle {
   place = Place.all[errand % Place.all.size]

@@ -1,6 +1,8 @@
-// A runner's years on the pass. This is all that the page saves.
+// A runner's years on the pass, and the cords that others left there. This is all that the page
+// saves.
 import json { Json }
 import ./bundle { Good, Subject }
+import ./rafter { HungCord, Rafter, hang }
 import ./tying { OwnCord, OwnCount, Step }
 
 // We look in on him for one errand in every three years, from when he's 16 until he's 55.
@@ -21,12 +23,15 @@ pub data Life {
   keepsakes: List<Subject> = [],
   felt: List<Good> = [],
   tied: OwnCord? = none,
+  rafter: Rafter = [],
 }
 
 Life is Json
 
+pub fn name_of(generation: Size) -> Text { names[generation % names.size] }
+
 pub fn Life.generation(self) -> Size { @errand / errands_per_life }
-pub fn Life.name(self) -> Text { names[@generation() % names.size] }
+pub fn Life.name(self) -> Text { name_of(@generation()) }
 pub fn Life.age(self) -> Int { first_age + years_per_errand * (@errand % errands_per_life) }
 pub fn Life.is_last_errand(self) -> Bool { @errand % errands_per_life == errands_per_life - 1 }
 pub fn Life.meets_traveler(self) -> Bool { @age() is 19 | 28 | 40 | 49 }
@@ -126,7 +131,18 @@ pub fn Life.finish_errand(edit self) {
       }
   }
 
+  // His cord is hung just as he left it, unless it's bare.
+  claim if old @is_last_errand() and old @tied is some(left) and left.message() is some(cord) {
+    @rafter == hang(old @rafter, HungCord { generation: old @generation(), cord })
+  } else {
+    @rafter == old @rafter
+  }
+
   if @is_last_errand() {
+    if @tied?.message() is some(cord) {
+      @rafter = hang(@rafter, HungCord { generation: @generation(), cord })
+    }
+
     if @keepsakes.last() is some(newest) { @keepsakes = [newest] }
     @felt = []
     @tied = none

@@ -3,6 +3,7 @@ import ./bundle { Bundle, Good, Subject }
 import ./calendar { day_ms }
 import ./interlude { Attempt, Interlude, Tying }
 import ./life { Life }
+import ./rafter { HungCord, hang }
 import ./reading { Reading, keeps_pace, stops_made }
 import ./tying { Step }
 
@@ -366,6 +367,26 @@ pub fn Story.advance(edit self, ms: Tick) {
       and @life.keepsakes.last() == (old @life.keepsakes).last()
   } else {
     @life.generation() == old @life.generation()
+  }
+
+  // Time changes his cord and the rafter only at his farewell, which hangs just what he left.
+  claim if old @stage == :heir_coming and @stage == :farewell {
+    @life.tied is none
+      and if (old @life.tied)?.message() is some(cord) {
+        @life.rafter
+          == hang(old @life.rafter, HungCord { generation: old @life.generation(), cord })
+      } else {
+        @life.rafter == old @life.rafter
+      }
+  } else {
+    @life.tied == old @life.tied and @life.rafter == old @life.rafter
+  }
+
+  // He forgets nothing while he serves, and the boy remembers only his keepsake.
+  claim every good: Good {
+    @life.remembers(good)
+      == (@life.keepsakes.has(:good(good))
+        or (@life.generation() == old @life.generation() and (old @life).remembers(good)))
   }
 
   // What a traveler has corrected stays corrected for as long as he runs.

@@ -179,3 +179,24 @@ test "his cord can be taken out at any stage but a visit's or a farewell's" {
   expect refused
     == Set.of([Stage.traveler_coming(lord), :gift_given(lord), :heir_coming, :farewell])
 }
+
+// Plays a runner's whole life, in which he ties a cord. Returns who left what on the rafter.
+fn serve(edit story: Story, count: Int) -> List<(Int, Int)> {
+  play_until(edit story, :handing_over)
+  story.take_out_own_cord()
+  for _ in 0..=count { story.take_step(:tie(:one)) }
+  story.take_step(:untie(:one))
+  story.put_away()
+  while story.stage != :farewell { play(edit story, 1000) }
+  story.life.rafter.map(hung => (Int(hung.generation), Int(hung.cord.count)))
+}
+
+test "a bare cord isn't hung, and an eighth cord displaces the oldest" {
+  var story = Story(Life {})
+  expect serve(edit story, 1) == [(0, 1)]
+  expect serve(edit story, 0) == [(0, 1)]
+  for count in 2..=7 { expect serve(edit story, count).size == count }
+  full = [(2, 2), (3, 3), (4, 4), (5, 5), (6, 6), (7, 7), (8, 8)]
+  expect serve(edit story, 8) == full
+  expect serve(edit story, 0) == full
+}
