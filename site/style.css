@@ -119,10 +119,17 @@ h2 { color: var(--maize); font-size: 1.6rem; font-weight: 400 }
   font-size: 1rem;
 }
 
-.wall, main > footer { margin-top: .5rem; padding: 1rem .75rem; border-top: 2px dotted var(--slate) }
+.wall, .rafter, main > footer { margin-top: .5rem; padding: 1rem .75rem; border-top: 2px dotted var(--slate) }
 .wall ul { display: flex; flex-wrap: wrap; gap: 1rem; padding: .5rem 0 0; list-style: none }
 .wall li { margin: 0 }
 .wall li p { margin-top: .25rem; font-size: 1rem }
+
+/* With no gap between the drawings, their stretches of the rafter join up. */
+.rafter ul { display: grid; grid-template-columns: repeat(auto-fill, var(--hung-width, 126px)); padding: 0; list-style: none }
+.rafter li { margin: 0; font-size: .9em; text-align: center }
+.rafter canvas { width: 100%; height: auto }
+.rafter span { display: block }
+
 main > footer { display: flex; flex-wrap: wrap; align-items: center; justify-content: space-between; gap: 1rem; font-size: .95rem }
 
 @media (max-width: 1240px) { main > header { padding-inline: .75rem } }
@@ -131,9 +138,10 @@ main > footer { display: flex; flex-wrap: wrap; align-items: center; justify-con
    but is never so small that a cord is under 40 pixels wide. */
 @media (max-width: 720px), (max-height: 500px) {
   main { --cords-width: max(148px, var(--height-left) * 128 / 270); display: grid; font-size: 1rem }
-  main > header, .wall, main > footer { grid-column: 1 / -1 }
+  main > header, .wall, .rafter, main > footer { grid-column: 1 / -1 }
   main > header { align-content: space-evenly; gap: 0 .75rem; min-height: var(--header-height); padding-block: 0 }
   .stage { display: contents }
+  .rafter { --hung-width: 84px }
   h1 { font-size: 1.1rem }
   h2 { font-size: 1.25rem }
   .controls button { padding: 0 .4rem; font-size: .85rem }

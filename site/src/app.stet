@@ -1,6 +1,7 @@
 import widgets/dialog
 import ./audio { BrowserSpeaker, Speaker }
 import ./captions { Captions }
+import ./hung_cords { HungCords }
 import ./own_cord { TakeOutOrPutAway }
 import ./playback
 import ./rules/narration
@@ -17,7 +18,7 @@ claim never uses Storage.set except [playback.begin_again, playback.save_changes
 action ask_to_begin_again() {
   skip if running
 
-  detail = "Waman will be sixteen, with nothing on his wall."
+  detail = "Waman will be sixteen, with nothing on his wall, his cord or the rafter."
   if await dialog.confirm(
     "Begin again?",
     detail: detail,
@@ -39,6 +40,7 @@ view Page() {
     <TakeOutOrPutAway/>
     <Captions/>
     <Wall life={playback.story.life}/>
+    <HungCords rafter={playback.story.life.rafter}/>
     <footer>
       <p class="aside">
         "The runners were called chaskis, their shell a pututu, and the cords a khipu. The way of knotting numbers is real, and the messages are invented."

@@ -86,11 +86,36 @@ fn sway(story: Story, index: Int, y: Int) -> Int {
   (phase.sin() * F64(y - cord_top) / 90.0).round().to_int_clamped(-2, 2)
 }
 
-pub fn draw_khipu(edit frame: Picture, story: Story) {
+fn draw_dotted_lines(edit frame: Picture) {
   for knot in Knot.all {
-    top = zone_of(knot).0 - 12
-    for x in 4..frame.width - 3 by 3 { frame.dot(x, top, :slate) }
-    frame.paste(numeral(knot.worth, :sky), 4, top + 4, unwashed)
+    for x in 4..frame.width - 3 by 3 { frame.dot(x, zone_of(knot).0 - 12, :slate) }
+  }
+}
+
+// A cord on its own stretch of the rafter, with no numeral to give it away.
+pub fn draw_hung_cord(cord: Cord, ink: Ink) -> Picture {
+  var frame = Picture(63, cord_end + 4)
+  x = frame.width / 2
+  frame.box(0, cord_top - 11, frame.width, 12, :earth)
+  for (left, down) in [(3, 3), (14, 8), (40, 5), (49, 9)] {
+    frame.box(left, cord_top - 11 + down, 11, 1, :night)
+  }
+
+  frame.box(x - 3, cord_top - 12, 7, 8, ink)
+  draw_dotted_lines(edit frame)
+  draw_bare_cord(edit frame, x, ink, _ => 0)
+  knots = tie(cord.count)
+  for number, y in heights_of(knots) {
+    frame.paste_centered(knot_sprite(knots[number], cord, ink), x, y)
+  }
+
+  frame
+}
+
+pub fn draw_khipu(edit frame: Picture, story: Story) {
+  draw_dotted_lines(edit frame)
+  for knot in Knot.all {
+    frame.paste(numeral(knot.worth, :sky), 4, zone_of(knot).0 - 8, unwashed)
   }
 
   for x in 0..frame.width {

@@ -11,9 +11,11 @@ fn bumps(frame: Picture, top: Int, bottom: Int) -> Int {
 }
 
 test "every count can be read back from the drawing of its cord" {
+  is_hung = each(false, true)
   for count in 1..=140 {
     var frame = Picture(50, 270)
     draw_cord(edit frame, Story(Life {}), 0, Cord { good: :fish, count })
+    if is_hung { frame = draw_hung_cord(Cord { good: :fish, count }, :maize) }
     expect bumps(frame, 34, 58) == count / 100
     expect bumps(frame, 58, 159) == count / 10 % 10
 

@@ -36,8 +36,10 @@ pub fn Life.age(self) -> Int { first_age + years_per_errand * (@errand % errands
 pub fn Life.is_last_errand(self) -> Bool { @errand % errands_per_life == errands_per_life - 1 }
 pub fn Life.meets_traveler(self) -> Bool { @age() is 19 | 28 | 40 | 49 }
 
-pub fn Life.home(self) -> Home {
-  match @generation() % 3 {
+pub fn Life.home(self) -> Home { home_of(@generation()) }
+
+pub fn home_of(generation: Size) -> Home {
+  match generation % 3 {
     0 => :herder
     1 => :weaver
     else => :fowler
