@@ -49,11 +49,13 @@ h1 { color: var(--maize); font-size: 1.5rem; font-weight: 400 }
   touch-action: manipulation;
   user-select: none;
 }
+#lone-cord { grid-column: 2 }
 .cords span { grid-row: 2; align-self: center }
 .cords button:has(span) { cursor: pointer }
 
 /* An outline ends with its cord, since a name can be wider than the button. */
 .outline { position: absolute; inset: 0 0 17% }
+#lone-cord .outline { bottom: 12% }
 .cords button:has(span):hover .outline { outline: 2px dotted var(--sky); outline-offset: -2px }
 .cords button:focus-visible .outline { outline: 2px solid var(--wool); outline-offset: -2px }
 
@@ -127,6 +129,10 @@ h2 { color: var(--maize); font-size: 1.6rem; font-weight: 400 }
 /* With no gap between the drawings, their stretches of the rafter join up. */
 .rafter ul { display: grid; grid-template-columns: repeat(auto-fill, var(--hung-width, 126px)); padding: 0; list-style: none }
 .rafter li { margin: 0; font-size: .9em; text-align: center }
+.rafter button { all: unset; display: block; width: 100%; padding-bottom: .4rem; cursor: pointer }
+.rafter button:hover { color: var(--maize) }
+.rafter button:focus-visible canvas { outline: 2px solid var(--wool); outline-offset: -2px }
+.rafter button[aria-disabled=true] { color: var(--sky); cursor: default }
 .rafter canvas { width: 100%; height: auto }
 .rafter span { display: block }
 

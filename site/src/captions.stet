@@ -7,11 +7,9 @@ import ./rules/imagination { imagine }
 import ./rules/narration
 
 pub view Captions() {
-  live reading = playback.story.reading_on_show()
-
   <p class="news" role="status">{narration.news(playback.story)}</p>
-  <div class="thoughts" aria-live="polite" aria-busy={@reading?.is_done == false}>
-    if @reading is some(reading) {
+  <div class="thoughts" aria-live="polite" aria-busy={playback.story.is_thumb_moving()}>
+    if playback.story.reading_on_show() is some(reading) {
       <section id="count">
         <h2>{narration.headline(reading)}</h2>
         if reading.is_done { <Thought subject={:good(reading.cord.good)}/> }

@@ -2,6 +2,7 @@
 import ./art/cast { tunic_of }
 import ./art/khipu { draw_hung_cord }
 import ./canvas { Drawing }
+import ./playback
 import ./rules/life { home_of, name_of }
 import ./rules/rafter { HungCord }
 
@@ -20,10 +21,24 @@ pub view HungCords(rafter: [HungCord]) {
 }
 
 view Hung(hung: HungCord) {
+  fn feel() {
+    if not playback.story.is_free() { return }
+    playback.touch_hung(hung)
+    Window.focus("lone-cord")
+    Window.scroll_into_view("pass")
+  }
+
+  (name, things) = (name_of(hung.generation), hung.cord.good.plural)
   dye = tunic_of(home_of(hung.generation))
 
-  // A drawing is painted only once, so it needs a new key when another cord takes this place.
-  <Drawing key="{hung.cord.count} {dye.name}" picture={draw_hung_cord(hung.cord, dye)}/>
-  <span>"{name_of(hung.generation)}'s"</span>
-  <span>{hung.cord.good.plural}</span>
+  <button
+    aria-label="Feel {name}'s cord of {things}"
+    aria-disabled={not playback.story.is_free()}
+    on.click={feel()}
+  >
+    // A drawing is painted only once, so it needs a new key when another cord takes this place.
+    <Drawing key="{hung.cord.count} {dye.name}" picture={draw_hung_cord(hung.cord, dye)}/>
+    <span>"{name}'s"</span>
+    <span>{things}</span>
+  </button>
 }

@@ -1,7 +1,12 @@
-import test_tabs { BrowserTab, becomes_true, css, wait }
-import ./helpers { click_times, count_shown, hurry_until, is_available, offered, tab_with }
+import test_tabs { BrowserTab, css, wait }
+import ./helpers {
+  click_times, count_shown, hurry, hurry_until, is_available, is_inside, knots_shown, offered,
+  tab_with,
+}
 
 with test_tabs
+
+const feel_fish = "Feel Waman's cord of fish"
 
 // Reads each hung cord from its pixels, along a line that's beside the cord but crosses its knots.
 fn hung_counts(tab: BrowserTab) -> List<Int> {
@@ -29,14 +34,62 @@ test "Waman leaves 102 fish on the rafter, where they outlast Kusi's knots and a
   expect not is_available(tab, "Tie a cord")
   wait(8s)
   expect tab.texts(css(".rafter")) == ["On the rafter Waman's fish"] and hung_counts(tab) == [102]
-  expect not is_available(tab, "Tie a cord")
+  expect not is_available(tab, "Tie a cord") and not is_available(tab, feel_fish)
 
   hurry_until(tab, "He gets his breath back")
+  tab.click("Pause")
   tab.click("Tie a cord")
   expect offered(tab) == ["macaws"] and tab.has_text(css(".news"), "Kusi's own cord is bare")
-  tab.click("Tie a ten")
+  for sum in ["…", "100…", "100 + 1…", "100 + 1 + 1…", "102 fish"] {
+    tab.click(feel_fish)
+    expect count_shown(tab) == sum
+  }
+
+  expect tab.texts(css(".ingredients li"))
+    == ["a guinea pig", "a weaver's comb", "a potato leaf", "a woven belt"]
+  expect knots_shown(tab) == [1, 0, 2]
+  tab.click("Tie a cord")
+  expect offered(tab) == ["fish", "macaws"]
+  tab.type("What it counts", "fish")
+  click_times(tab, "Tie a one", 7)
+  expect count_shown(tab) == "7 fish" and hung_counts(tab) == [102]
   tab.reload()
   expect hung_counts(tab) == [102]
+}
+
+const with_fish_hung =
+  `{"errand":14,"rafter":[{"generation":0,"cord":{"good":"fish","count":102}}]}`
+
+test "touching a hung cord brings it and the whole pass into view" {
+  set_time_limit(120s)
+  (width, height) = each((360, 640), (844, 390), (1280, 800))
+  tab = tab_with(with_fish_hung, width: width, height: height)
+  tab.focus("Begin again")
+  expect tab.bounding_box(css("#pass")).y < -200.0
+  tab.click(feel_fish)
+  for box in tab.bounding_boxes(css("#pass, #close-up, .news, .in-hand button")) {
+    expect is_inside(box, width, height) and min(box.width, box.height) >= 40.0
+  }
+}
+
+test "a hung cord is hurried by keyboard or by the pass, and stays out through another tab's errand" {
+  set_time_limit(120s)
+  tab = tab_with(with_fish_hung)
+  tab.click(hurry)
+  tab.press_in(feel_fish, "enter")
+  tab.press("enter")
+  tab.click(css("#pass"))
+  expect count_shown(tab) == "100 + 1…" and not is_available(tab, "Tie a cord")
+  tab.store(:unsent, "life", with_fish_hung.replace("14", "15"))
+  wait(4s)
+  expect count_shown(tab) == "102 fish"
+  tab.click(css("#pass"))
+  expect count_shown(tab) == "…"
+  tab.press_in("Put it away", "enter")
+  expect tab.has_text(css(".news"), "A shell trumpet!")
+    and tab.attribute(hurry, "aria-pressed") == "false"
+  tab.reload()
+  expect is_available(tab, "Tie a cord")
 }
 
 // Seven runners have left 2 to 8 pineapples.
@@ -64,4 +117,9 @@ test "an eighth cord moves the others along the rafter, and Begin again clears t
     expect hung_counts(tab) == [] and not is_available(tab, "Tie a cord")
     tab.reload()
   }
+}
+
+test "with a full rafter and a cord to tie, nothing breaks under random clicks and reloads" {
+  set_time_limit(120s)
+  tab_with("\{\"errand\":111,\"felt\":[\"crab\"],\"rafter\":[{full_rafter}]}").run_random_steps(40)
 }

@@ -4,6 +4,7 @@ import ./audio
 import ./rules/bundle { Good }
 import ./rules/cues { cue_between }
 import ./rules/life { Life }
+import ./rules/rafter { HungCord }
 import ./rules/story { Story }
 import ./rules/tying { Step }
 
@@ -115,6 +116,19 @@ pub fn touch(good: Good) {
   if not @story.can_touch_bundle() { return }
   change_story((edit it) => it.touch(good))
   end_hurry()
+}
+
+pub fn touch_hung(hung: HungCord) {
+  change_story((edit it) => it.touch_hung(hung))
+  end_hurry()
+}
+
+pub fn touch_pass() {
+  if @story.interlude is some(:feeling(feeling)) {
+    touch_hung(feeling.hung)
+  } else {
+    touch(@story.cord_at_hand())
+  }
 }
 
 pub fn take_out_own_cord() {

@@ -6,6 +6,7 @@ import ./art/scenery { Scenery }
 import ./canvas
 import ./own_cord { TyingControls }
 import ./playback
+import ./rules/rafter { HungCord }
 
 fn animate_pass(element: HTMLCanvasElement) {
   scenery = Scenery()
@@ -27,7 +28,7 @@ fn animate_close_up(element: HTMLCanvasElement) {
 pub view Stage() {
   <div class="stage">
     // The whole picture is a shortcut for a pointer. A keyboard has the cords' own buttons.
-    <div class="pass" role="presentation" on.click={playback.touch(playback.story.cord_at_hand())}>
+    <div class="pass" role="presentation" on.click={playback.touch_pass()}>
       <canvas
         id="pass"
         width="480"
@@ -49,6 +50,7 @@ pub view Stage() {
       match playback.story.interlude {
         none => <Cords/>
         some(:tying(_)) => <TyingControls/>
+        some(:feeling(feeling)) => <LoneCord hung={feeling.hung}/>
       }
     </div>
   </div>
@@ -71,5 +73,18 @@ view Cords() {
         if @is_carrying { <span>{cord.good.plural}</span> }
       </button>
     }
+  </div>
+}
+
+view LoneCord(hung: HungCord) {
+  <div class="cords">
+    <button
+      id="lone-cord"
+      aria-label="Feel the cord of {hung.cord.good.plural}"
+      on.click={playback.touch_hung(hung)}
+    >
+      <div class="outline"></div>
+      <span>{hung.cord.good.plural}</span>
+    </button>
   </div>
 }

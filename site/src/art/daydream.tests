@@ -1,6 +1,6 @@
 import ../rules/bundle { Good, Subject, for_errand }
 import ../rules/flock { figure_height }
-import ../rules/helpers { picturing, play, play_until }
+import ../rules/helpers { picturing, play, play_until, wamans_fish }
 import ../rules/imagination { imagine }
 import ../rules/knots { Count }
 import ../rules/life { Life }
@@ -229,4 +229,19 @@ test "a bare cord clears the sky of the bundle's figures, and of its own" {
   draw_place(edit layer, story, 0)
   draw_count(edit layer, story)
   expect layer == Picture(pass_width, pass_height)
+}
+
+test "Kusi, who remembers nothing, gathers Waman's 102 fish knot by knot, and pictures his own" {
+  life = Life { errand: 14, rafter: [wamans_fish] }
+  var story = Story(life)
+  story.touch_hung(wamans_fish)
+  for count in [0, 100, 101, 102] {
+    var sky = Picture(pass_width, sky_height)
+    draw_count(edit sky, story)
+    expect count_patches(sky.width, sky.height, (x, y) => sky.at(x, y) is not none) == count
+    play(edit story, 600)
+  }
+
+  play(edit story, 2000)
+  expect_sky(Scenery(), story, 102, imagine(life, :good(:fish)), imagine(life, :place(:sea)))
 }

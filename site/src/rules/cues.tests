@@ -1,4 +1,4 @@
-import ./helpers { play }
+import ./helpers { play, wamans_fish }
 import ./life { Life }
 
 test "each knot sounds once, and a trumpet announces each runner" {
@@ -10,4 +10,19 @@ test "each knot sounds once, and a trumpet announces each runner" {
   }
 
   expect heard == [:trumpet, :knot(:ten), :knot(:ten), :knot(:ten), :knot(:ten), :vision, :trumpet]
+}
+
+test "a hung cord sounds as a bundle's does, and tying is silent" {
+  var story = Story(Life { errand: 14, rafter: [wamans_fish] }), heard = List<Cue>()
+  story.touch_hung(wamans_fish)
+  for frame in 0..60 {
+    if frame == 50 { story.take_out_own_cord() }
+    earlier = story
+    story.take_step(:tie(:one))
+    play(edit story, 100)
+    if cue_between(earlier, story) is some(cue) { heard.push(cue) }
+  }
+
+  expect heard == [:knot(:hundred), :knot(:one), :knot(:one), :vision]
+    and story.life.own_count() == 10
 }

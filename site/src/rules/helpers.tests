@@ -1,6 +1,9 @@
-import ./bundle { Good }
+import ./bundle { Cord, Good }
 import ./life { Life }
+import ./rafter { HungCord }
 import ./story { Stage, Story }
+
+pub const wamans_fish = HungCord { generation: 0, cord: Cord { good: :fish, count: 102 } }
 
 pub fn play(edit story: Story, ms: Int) {
   for _ in 0..ms / 100 {

@@ -1,5 +1,6 @@
 // A cord that he has out while the story stands still.
 import ./life { Life }
+import ./rafter { HungCord }
 import ./reading { Reading, settled_ms }
 import ./tying { OwnCount, Step }
 
@@ -9,12 +10,20 @@ pub data Attempt { step: Step, count: OwnCount }
 // `pictured_ms` is how long the thing that his cord counts has been in the sky.
 pub data Tying { latest: Attempt? = none, pictured_ms: Int = 0 }
 
-pub type Interlude = tying(Tying)
+pub type Feeling { pub readonly hung: HungCord, pub readonly reading: Reading }
+  // He feels the very cord that was left.
+  claim @reading.cord == @hung.cord
+
+pub fn Feeling.new(hung: HungCord) -> Feeling { Feeling { hung, reading: Reading(hung.cord) } }
+pub fn Feeling.hurry(edit self) { @reading.feel_next() }
+
+pub type Interlude = tying(Tying) | feeling(Feeling)
 
 // He needn't feel his own cord to know what it says. A bare one has nothing to read.
 pub fn Interlude.reading(self, life: Life) -> Reading? {
   match self {
     :tying(tying) => Reading.finished(try life.tied?.message(), tying.pictured_ms)
+    :feeling(feeling) => feeling.reading
   }
 }
 
@@ -25,5 +34,6 @@ pub fn Interlude.advance(edit self, life: Life, ms: Int) {
     } else {
       min(tying.pictured_ms + ms, settled_ms)
     }
+    :feeling(feeling) => feeling.reading.advance(ms)
   }
 }

@@ -5,7 +5,7 @@ import ./imagination { imagine }
 import ./interlude { Attempt, Interlude }
 import ./keepsakes { keepsake_for }
 import ./knots { max_count }
-import ./life { Life }
+import ./life { Life, name_of }
 import ./reading { Reading }
 import ./sights { Shape }
 import ./story { Story }
@@ -57,6 +57,11 @@ fn news_during(interlude: Interlude, life: Life) -> Text {
       "{life.name()}'s own cord is bare. Choose what it counts, and tie some knots."
     } else {
       "This is {life.name()}'s own cord. It will hang on the rafter when he goes."
+    }
+    :feeling(feeling) => if feeling.reading.is_done {
+      "{life.name()} pictures what {name_of(feeling.hung.generation)} tied, in his own way."
+    } else {
+      "His thumb goes down {name_of(feeling.hung.generation)}'s cord. Touch it to hurry him."
     }
   }
 }

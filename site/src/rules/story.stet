@@ -1,7 +1,7 @@
 // What happens on the pass, from one trumpet to the next.
 import ./bundle { Bundle, Good, Subject }
 import ./calendar { day_ms }
-import ./interlude { Attempt, Interlude, Tying }
+import ./interlude { Attempt, Feeling, Interlude, Tying }
 import ./life { Life }
 import ./rafter { HungCord, hang }
 import ./reading { Reading, keeps_pace, stops_made }
@@ -29,10 +29,6 @@ pub type Stage =
   | heir_coming
   | farewell
   | resting
-
-fn Stage.has_visitor(self) -> Bool {
-  self is :traveler_coming(_) | :gift_given(_) | :heir_coming | :farewell
-}
 
 // `bearer` is the life as it was when this bundle came, before any gift or farewell. `counted` has
 // the cords that have been felt to their ends. Like `reading` and `gaze_ms`, it's only about the
@@ -160,6 +156,7 @@ pub fn Story.life_on_show(self) -> Life {
 // Returns the count that's in the sky and the close view.
 pub fn Story.reading_on_show(self) -> Reading? {
   claim if @interlude is none { result == @reading }
+  claim if @interlude is some(:feeling(feeling)) { result == feeling.reading }
   claim if @interlude is some(:tying(_)) {
     if result is some(reading) {
       reading.is_done
@@ -190,6 +187,8 @@ pub fn Story.cord_at_hand(self) -> Good {
 
 pub fn Story.can_touch_bundle(self) -> Bool { @stage == :carrying and @interlude is none }
 pub fn Story.is_counting(self) -> Bool { @reading is some(reading) and not reading.is_done }
+
+pub fn Story.is_thumb_moving(self) -> Bool { @reading_on_show()?.is_done == false }
 
 // Starts down a cord, or hurries on to its next knot if he's already counting it. A touch that
 // comes just too late to hurry him does nothing.
@@ -239,35 +238,49 @@ pub fn Story.daydream(edit self, ms: Tick) {
     @reading is some(later) and keeps_pace(earlier, later, ms)
   }
 
-  if edit @interlude is some(interlude) { return interlude.advance(@life, ms) }
-  was_counting = @is_counting()
-  if edit @reading is some(reading) { reading.advance(ms) }
-  @gaze_ms = (@gaze_ms + if @reading is none { -ms } else { ms }).clamp(0, look_up_ms)
+  claim if old @interlude is some(:feeling(earlier)) {
+    @interlude is some(:feeling(later))
+      and later.hung == earlier.hung
+      and keeps_pace(earlier.reading, later.reading, ms)
+  }
+
+  was_counting = @is_thumb_moving()
+  if edit @interlude is some(interlude) {
+    interlude.advance(@life, ms)
+  } else {
+    if edit @reading is some(reading) { reading.advance(ms) }
+    @gaze_ms = (@gaze_ms + if @reading is none { -ms } else { ms }).clamp(0, look_up_ms)
+  }
+
   if was_counting { @note_count() }
 }
 
 // This is only for the moment that a count ends. The old man's last one stays in the sky after his
 // farewell, and the boy hasn't felt it.
 fn Story.note_count(edit self) {
-  reading = @reading else return
+  reading = @reading_on_show() else return
   if not reading.is_done { return }
   @life.remember(reading.cord.good)
-  if not @counted.has(reading.cord.good) { @counted.push(reading.cord.good) }
+  if @interlude is none and not @counted.has(reading.cord.good) { @counted.push(reading.cord.good) }
 }
 
 // He remembers a thing just when his thumb gets to its cord's end, and his life is otherwise the
 // same.
 spec fn only_remembers(earlier: Story, later: Story) -> Bool {
-  has_ended = earlier.is_counting() and not later.is_counting()
+  has_ended =
+    earlier.reading_on_show()?.is_done == false and later.reading_on_show()?.is_done == true
   later.life == Life { ..earlier.life, felt: later.life.felt } and every good: Good {
     later.life.remembers(good)
-      == (earlier.life.remembers(good) or (has_ended and later.reading?.cord.good == good))
+      == (earlier.life.remembers(good)
+        or (has_ended and later.reading_on_show()?.cord.good == good))
   }
 }
 
-pub fn Story.can_tie(self) -> Bool {
-  not @stage.has_visitor() and not @life.remembered().is_empty()
+pub fn Story.is_free(self) -> Bool {
+  @stage is not :traveler_coming(_) | :gift_given(_) | :heir_coming | :farewell
 }
+
+pub fn Story.can_tie(self) -> Bool { @is_free() and not @life.remembered().is_empty() }
 
 pub fn Story.take_out_own_cord(edit self) {
   claim @life == old @life and stands_still(old self, self)
@@ -300,6 +313,45 @@ pub fn Story.take_step(edit self, step: Step) {
   }
 }
 
+// Starts down a cord from the rafter, or hurries him, just as a touch of the bundle does.
+pub fn Story.touch_hung(edit self, hung: HungCord) {
+  claim stands_still(old self, self) and only_remembers(old self, self)
+  claim if @stage is :announced | :carrying | :handing_over | :resting and @life.rafter.has(hung) {
+    @interlude is some(:feeling(later))
+      and later.hung == hung
+      and is_one_touch_on(old @interlude, later)
+  } else {
+    identical(self, old self)
+  }
+
+  if not @is_free() or not @life.rafter.has(hung) { return }
+  was_counting = @is_thumb_moving()
+  if edit @interlude is some(:feeling(feeling))
+      and feeling.hung == hung
+      and not feeling.reading.has_taken_shape() {
+    feeling.hurry()
+  } else {
+    @interlude = :feeling(Feeling(hung))
+  }
+
+  if was_counting { @note_count() }
+}
+
+// A touch moves him on by just one knot, and never undoes a count whose clouds are still forming.
+spec fn is_one_touch_on(interlude: Interlude?, later: Feeling) -> Bool {
+  if interlude is some(:feeling(earlier))
+      and earlier.hung == later.hung
+      and not earlier.reading.has_taken_shape() {
+    if earlier.reading.is_done {
+      later == earlier
+    } else {
+      stops_made(later.reading) == stops_made(earlier.reading) + 1
+    }
+  } else {
+    stops_made(later.reading) == 0
+  }
+}
+
 pub fn Story.put_away(edit self) {
   claim @interlude is none and @life == old @life and stands_still(old self, self)
 
@@ -325,6 +377,7 @@ pub fn Story.keep_cord_out(edit self, earlier: Story) {
   if not is_same_runner { return }
   match earlier.interlude {
     some(:tying(_)) => @take_out_own_cord()
+    some(:feeling(_)) => if @is_free() { @interlude = earlier.interlude }
     none => {}
   }
 }

@@ -1,4 +1,4 @@
-import ./helpers { picturing, play, play_until }
+import ./helpers { picturing, play, play_until, wamans_fish }
 
 test "he carries one bundle east, and the next one back" {
   var story = Story(Life {})
@@ -199,4 +199,21 @@ test "a bare cord isn't hung, and an eighth cord displaces the oldest" {
   full = [(2, 2), (3, 3), (4, 4), (5, 5), (6, 6), (7, 7), (8, 8)]
   expect serve(edit story, 8) == full
   expect serve(edit story, 0) == full
+}
+
+test "a hung cord is remembered only if it's felt to the end, and has no say in the gift" {
+  var story = picturing(Life { errand: 15, rafter: [wamans_fish] }, :cup)
+  for _ in 0..4 { story.touch_hung(wamans_fish) }
+  expect story.reading_on_show()?.tally() == 102
+  story.put_away()
+  play(edit story, 1000)
+  expect story.life.remembered() == [:cup]
+
+  story.touch_hung(wamans_fish)
+  play(edit story, 5000)
+  story.put_away()
+  expect story.life.remembered() == [:fish, :cup] and story.counted == [:cup]
+  play_until(edit story, :gift_given(:good(:cup)))
+  story.touch_hung(wamans_fish)
+  expect story.interlude is none
 }
