@@ -1,9 +1,8 @@
 // The rafter, and the cords that earlier runners have left on it.
-import ./art/cast { tunic_of }
-import ./art/khipu { draw_hung_cord }
+import ./art/khipu { draw_hung_cord, dye_of }
 import ./canvas { Drawing }
 import ./playback
-import ./rules/life { home_of, name_of }
+import ./rules/life { name_of }
 import ./rules/rafter { HungCord }
 
 pub view HungCords(rafter: [HungCord]) {
@@ -29,7 +28,7 @@ view Hung(hung: HungCord) {
   }
 
   (name, things) = (name_of(hung.generation), hung.cord.good.plural)
-  dye = tunic_of(home_of(hung.generation))
+  dye = dye_of(hung.generation)
 
   <button
     aria-label="Feel {name}'s cord of {things}"

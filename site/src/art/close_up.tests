@@ -1,5 +1,5 @@
 import ../rules/bundle { for_errand }
-import ../rules/helpers { picturing, play_until }
+import ../rules/helpers { picturing, play_until, wamans_fish }
 import ../rules/life { Life }
 import ../rules/story { Stage }
 import ./digits { numeral }
@@ -133,4 +133,12 @@ test "his own cord hangs alone, and shows each count as soon as it's tied, with 
     expect cropped(frame, 0, 222, 128, 48) == foot
     story.take_step(:tie(:one))
   }
+}
+
+test "Waman's cord is still red in Kusi's hands, and Kusi's own is green" {
+  var story = Story(Life { errand: 14, felt: [:crab], rafter: [wamans_fish] })
+  story.touch_hung(wamans_fish)
+  expect read_cord(draw_close_up(story), 1, :berry) == 102
+  story.take_out_own_cord()
+  expect draw_close_up(story).at(69, 20) == :moss
 }

@@ -2,8 +2,10 @@
 // A cord that's in no bundle hangs there alone.
 import ../rules/bundle { Cord }
 import ../rules/knots { Knot, tie }
+import ../rules/life { home_of }
 import ../rules/reading { Reading, slide_ms }
 import ../rules/story { Story }
+import ./cast { tunic_of }
 import ./digits { numeral }
 import ./ink { Ink, unwashed }
 import ./picture { Picture }
@@ -80,6 +82,17 @@ fn heights_of(knots: [Knot]) -> List<Int> {
   })
 }
 
+// A runner's own cord is dyed like his tunic.
+pub fn dye_of(generation: Size) -> Ink { tunic_of(home_of(generation)) }
+
+fn ink_of(story: Story, index: Int) -> Ink {
+  match story.interlude {
+    none => cord_inks[index]
+    some(:tying(_)) => dye_of(story.life.generation())
+    some(:feeling(feeling)) => dye_of(feeling.hung.generation)
+  }
+}
+
 // A cord swings as he runs, and more toward its end.
 fn sway(story: Story, index: Int, y: Int) -> Int {
   phase = F64(story.clock_ms) / 330.0 - F64(y) / 70.0 + F64(index)
@@ -129,7 +142,7 @@ pub fn draw_khipu(edit frame: Picture, story: Story) {
   } else if story.reading_on_show() is some(reading) {
     draw_cord(edit frame, story, middle, reading.cord)
   } else {
-    draw_bare_cord(edit frame, cord_xs[middle], cord_inks[middle], y => sway(story, middle, y))
+    draw_bare_cord(edit frame, cord_xs[middle], ink_of(story, middle), y => sway(story, middle, y))
     draw_numeral(edit frame, story, cord_xs[middle], 0, :wool)
   }
 }
@@ -151,7 +164,7 @@ fn draw_numeral(edit frame: Picture, story: Story, x: Int, number: Int, ink: Ink
 }
 
 fn draw_cord(edit frame: Picture, story: Story, index: Int, cord: Cord) {
-  (x, ink) = (cord_xs[index], cord_inks[index])
+  (x, ink) = (cord_xs[index], ink_of(story, index))
   draw_bare_cord(edit frame, x, ink, y => sway(story, index, y))
   shown = story.reading_on_show()
   reading = if shown?.cord == cord { shown } else { none }
