@@ -55,7 +55,14 @@ pub fn Life.is_level_with(self, other: Life) -> Bool {
 }
 
 pub fn Life.remembers(self, good: Good) -> Bool { @felt.has(good) or @keepsakes.has(:good(good)) }
-pub fn Life.remembered(self) -> List<Good> { Good.all.filter(good => @remembers(good)) }
+
+pub fn Life.remembered(self) -> List<Good> {
+  claim every good: Good {
+    result.has(good) == (@felt.has(good) or @keepsakes.has(:good(good)))
+  }
+
+  Good.all.filter(good => @remembers(good))
+}
 
 pub fn Life.remember(edit self, good: Good) {
   claim identical(self, Life { ..old self, felt: @felt })
@@ -70,6 +77,9 @@ pub fn Life.remember(edit self, good: Good) {
 pub fn Life.own_cord(self) -> OwnCord? {
   claim (result?.count else 0) == @own_count()
   claim if @tied is none and result is some(cord) { @remembers(cord.good) }
+  claim if result is none {
+    every good: Good { not @remembers(good) }
+  }
 
   @tied else OwnCord { good: try @remembered().first() }
 }
@@ -138,6 +148,15 @@ pub fn Life.finish_errand(edit self) {
     @rafter == hang(old @rafter, HungCord { generation: old @generation(), cord })
   } else {
     @rafter == old @rafter
+  }
+
+  // No cord on the rafter ever says something that its runner didn't leave on it.
+  claim every hung in @rafter {
+    (old @rafter).has(hung)
+      or (hung.generation == old @generation()
+        and old @tied is some(left)
+        and hung.cord.good == left.good
+        and hung.cord.count == left.count)
   }
 
   if @is_last_errand() {

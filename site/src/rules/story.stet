@@ -297,6 +297,11 @@ pub fn Story.take_out_own_cord(edit self) {
 pub fn Story.choose(edit self, good: Good) {
   claim stands_still(old self, self) and @life == Life { ..old @life, tied: @life.tied }
   claim @life.own_count() == old @life.own_count()
+  claim if @interlude is some(:tying(_)) and @life.remembers(good) {
+    @life.tied?.good == good
+  } else {
+    @life == old @life
+  }
 
   if @interlude is not some(:tying(_)) { return }
   @life.choose(good)
@@ -306,6 +311,11 @@ pub fn Story.choose(edit self, good: Good) {
 // The clouds keep their shape from one step to the next.
 pub fn Story.take_step(edit self, step: Step) {
   claim stands_still(old self, self) and @life == Life { ..old @life, tied: @life.tied }
+  claim if @interlude is some(:tying(_)) and old @life.own_cord() is some(cord) {
+    @life.own_count() == (step.applied_to(cord.count) else cord.count)
+  } else {
+    @life == old @life
+  }
 
   if edit @interlude is some(:tying(tying)) {
     tying.latest = Attempt { step, count: @life.own_count() }
@@ -485,6 +495,7 @@ spec fn visit_due(story: Story) -> Stage {
 }
 
 fn Story.finish_stage(edit self) {
+  proved require @interlude is none
   proved require @stage != :carrying or @reading?.is_done == true
 
   next: Stage = match @stage {

@@ -67,7 +67,7 @@ pub proof fn hurrying_never_undoes_a_count(story: Story, subject: Subject, good:
       and (later == earlier or not earlier.is_done)
   }
 
-  prove if story.stage == :carrying and story.reading?.has_taken_shape() == true { not is_forming }
+  prove if story.can_touch_bundle() and story.reading?.has_taken_shape() == true { not is_forming }
 }
 
 fn having_touched(take story: Story, good: Good) -> Story {
