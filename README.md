@@ -25,9 +25,13 @@ The proofs cover the story as values: the knots, the figures, the spots in the s
 | A real object corrects that part of his sky for good. | He pictures the real thing just when he has its keepsake, which changes no other figure. Travelers come and choose their gifts as is said below, and always leave them. Nothing else in the story adds a keepsake, and none is lost until his farewell at 55. | That the gift is drawn in his hands and on his wall. That keepsakes outlast a reload, a second tab, a tab that missed a save, and a simulated crash. |
 | He has never been farther than the next hut. | While he serves, his position is always between his two posts. His last run ends at the one by his own hut. | That he's drawn there, with a hut just beyond each post. |
 | He slows, until a younger runner brings different clouds. | After the same time on the road an older man is never ahead, and he's still running when a younger one arrives. Each errand ages him. He's replaced at 55 and at no other age, by a boy of 16 from another kind of home, whose every guess is made from a different set of things. | That the page keeps the story's clock going, that he's drawn older, and that the sky is redrawn. |
+| He remembers what he has felt to the end. | A touch or a wait adds a memory just when a count ends, and only of that cord's thing. The list to choose from has just those things and his keepsakes' things. Time takes none away while he serves, and a new runner has only his keepsake's. | That the page offers that list. That memories, his cord and the rafter outlast a reload, are shared by tabs, and go at Begin again. |
+| His own cord is an honest number too. | A step changes its count by that knot's worth, or by nothing if that would go above 140 or below 0. A choice keeps the count, and is of something that he remembers. The exchanges that are worked out for the news account for every knot that comes or goes. The count that's given to the sky is the cord's, and what's proved above of knots, spots and shapes holds for it and for a hung cord. | The words of the news. The drawing of his cord and its numeral, which is read back from 0 to 140. That its figures and their place are drawn within two seconds, and none for a bare cord. |
+| A cord that's out leaves the story where it was. | Taking one out, tying, choosing, feeling, waiting and putting it away leave the hour, the stage, his spot and the bundle's count as they were, and the gift goes by that count. No cord is out during a visit or a farewell. At any other time a hung one can be, and so can his own if he remembers something. | That a pause holds and a hurry ends. That another tab's knot doesn't move him. |
+| A hung cord says just what its runner left on it. | Nothing in the story changes the rafter but a farewell. That hangs his thing and his count as his, unless the cord is bare, and drops only the oldest of seven. The rest keep their order. A runner feels the very cord that was touched, one knot at a time. | That it's saved, and taken up from another tab. Its label, and its drawing, which is read back for every count. |
 | The pass goes through dawns, rains and frosts, and the sea moves. | | The sky and the grass by hour and season, the stars, rain and frost each in its own season, and the sea's drift and swell. |
 
-There are eight colors because a picture's pixels are of a type that has eight cases, and it's tested that each is written for the canvas as its own color. It's also proved that Begin again happens only after a yes, and that only it and the story's own saving write the save. Which moments make a sound is tested, and so is that turning it off hushes the speaker. No test goes past the speaker to the notes themselves, and nobody has listened to them. It's tested that the trumpet, the fire, the pets and the gifts stand out whole in the close view, and that nobody stops on a thing along the road. The layout is only tested, in Chromium and in one font: what's in view on five sizes of phone, and that nothing jumps in thirty windows. Nothing but an eye checks that a drawing is a good likeness.
+There are eight colors because a picture's pixels are of a type that has eight cases, and it's tested that each is written for the canvas as its own color. It's also proved that Begin again happens only after a yes, and that only it and the story's own saving write the save. Which moments make a sound is tested, and so is that turning it off hushes the speaker. No test goes past the speaker to the notes themselves, and nobody has listened to them. It's tested that the trumpet, the fire, the pets and the gifts stand out whole in the close view, and that nobody stops on a thing along the road. The layout is only tested, in Chromium and in one font: what's in view on five sizes of phone, his cord's controls and the outlines at 360 by 640 and 844 by 390, and that nothing jumps in thirty windows. Nothing but an eye checks that a drawing is a good likeness.
 
 ## His own cord, and the rafter
 
@@ -35,7 +39,7 @@ There are eight colors because a picture's pixels are of a type that has eight c
 - His cord counts one of the things that he remembers: the first on the list, until another is chosen. Choosing again keeps the knots.
 - A tenth one becomes a ten, and a tenth ten a hundred. Untying breaks up a bigger knot when it must. The news tells of each exchange, and of why a step above 140 or below 0 is refused.
 - Within two seconds the sky has that many figures, over the thing's own place. A bare cord has no figures and no place. Tying makes no sound.
-- At his farewell his cord is hung, unless it's bare, and the boy starts a bare one. The rafter holds seven, oldest first, and an eighth displaces the oldest. Each is labeled with who tied it and what it counts, but not with its number.
+- At his farewell his cord is hung, unless it's bare, and the boy starts a bare one. The rafter holds seven, oldest first, and an eighth displaces the oldest. Each is labeled with who tied it and what it counts, but not with its number. It's dyed like its runner's tunic.
 - A hung cord is hurried by touching it or the pass. Once its clouds have taken shape, either touch starts it over.
 - No cord can be taken out during a traveler's visit, the boy's coming or the farewell. His own also needs him to remember something. He can go straight from his own to a hung one, and back.
 - While a cord is out the story stands still, even partway through a count, and Pause and Hurry are unavailable. Afterward a pause still holds, and a hurry is over. Neither kind of cord has a say in a traveler's gift.
@@ -63,4 +67,4 @@ There are eight colors because a picture's pixels are of a type that has eight c
 
 site/src/rules/ has the rules and their claims, with no vars or views. site/src/art/ turns a story into pictures, without a browser. The files beside those folders are the page, whose state is in playback.stet.
 
-It uses Stet's look, restyled, and its dialog. It leaves out toasts, since the news has to stay under the picture for as long as it's true, and data_table, since the keepsakes are a few pictures and not a table. It has no shortcuts or tooltips, since every control is a labeled button.
+It uses Stet's look, restyled, and its dialog. It leaves out toasts, since the news has to stay under the picture for as long as it's true, and data_table, since the keepsakes are a few pictures and not a table. It leaves out combobox, since there are at most twelve things to choose from, and typing would bring a phone's keyboard up over the cord. It has no shortcuts or tooltips, since every other control is a labeled button.
