@@ -95,7 +95,8 @@ h2 { color: var(--maize); font-size: 1.6rem; font-weight: 400 }
 .in-hand button { flex: 1; min-width: 0; height: 100%; color: var(--maize); line-height: 1; white-space: normal }
 
 /* The rows are level with the hundreds, the tens and the ones in src/art/khipu.stet. */
-#own-cord { position: absolute; inset: 0; outline-offset: -2px }
+#own-cord { position: absolute; inset: 0 }
+#own-cord:focus-visible { outline: 2px solid var(--wool); outline-offset: -2px }
 .steps { position: absolute; inset-inline: 13% 5%; display: flex; justify-content: space-between; translate: 0 -50% }
 .steps-hundred { top: 17% }
 .steps-ten { top: 40% }
