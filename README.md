@@ -11,7 +11,14 @@ An Inca relay runner spends his years on one mountain pass, and pictures in the 
 
 **Pause** stops the pass, but not the counting. **Hurry to the next visitor** runs on to the next traveler, or to the boy who takes his place. A life lasts about a quarter of an hour without it. **Sound** is off until you ask for it. The browser keeps his age, his keepsakes, what he remembers, his cord and the rafter until you **Begin again**.
 
-**Tie a cord** stops the pass and takes out a cord of his own. Choose what it counts, tie and untie its knots, and the sky follows. At his farewell it's hung **on the rafter**, where a touch has a later runner feel it and picture it in his own way. **Put it away** goes back to the story.
+**Tie a cord** stops the pass and takes out a cord of his own. Choose what it counts, tie and untie its knots, and the sky follows. At his farewell it's hung **on the rafter**, where a touch has a later runner feel it, try the old man's guess, and then picture it in his own way. **Put it away** goes back to the story.
+
+## Open questions for the owner
+
+Trying the old man's guess clashes with two rules in SPEC.md. On just those cords the rule is kept, and he goes straight to his own picture.
+
+- **May he try a guess that's made of things he hasn't seen?** For now he doesn't, since he never pictures such a shape. Mayta has never seen a guinea pig, so he can't try Kusi's fish. This leaves out a lot: others can try all twelve guesses of a herder's son, but only the macaws and gold cups of a weaver's, and none of a fowler's.
+- **May he try a guess at something that he has a keepsake of?** For now he doesn't, since that part of his sky is corrected for good. With a dried fish on his wall, Kusi sees Waman's fish as real fish from the start.
 
 ## The rules that it keeps
 
@@ -40,7 +47,10 @@ There are eight colors because a picture's pixels are of a type that has eight c
 - A tenth one becomes a ten, and a tenth ten a hundred. Untying breaks up a bigger knot when it must. The news tells of each exchange, and of why a step above 140 or below 0 is refused.
 - Within two seconds the sky has that many figures, over the thing's own place. A bare cord has no figures and no place. Tying makes no sound.
 - At his farewell his cord is hung, unless it's bare, and the boy starts a bare one. The rafter holds seven, oldest first, and an eighth displaces the oldest. Each is labeled with who tied it and what it counts, but not with its number. It's dyed like its runner's tunic.
-- A hung cord is hurried by touching it or the pass. Once its clouds have taken shape, either touch starts it over.
+- When he has felt a hung cord to its end, he first tries the guess of the runner who tied it, as it was before any traveler put it right. The clouds have that shape within two seconds, the captions give its pieces and its thought, and the news says whose it is. The place on the horizon is his own throughout.
+- Five seconds after the count's end the clouds start to change, and the captions and the news become his own. By seven seconds the clouds are his own picture.
+- There's nothing to try if the two pictures are the same, if he has the thing's keepsake, or if the old guess has a piece that he hasn't seen. A keepsake that comes from another tab ends a try at once.
+- A hung cord is hurried by touching it or the pass. From the count's end until his own picture has taken shape, neither touch does anything. After that either one starts it over, old guess and all. He can put it away, or take out another, at any moment.
 - No cord can be taken out during a traveler's visit, the boy's coming or the farewell. His own also needs him to remember something. He can go straight from his own to a hung one, and back.
 - While a cord is out the story stands still, even partway through a count, and Pause and Hurry are unavailable. Afterward a pause still holds, and a hurry is over. Neither kind of cord has a say in a traveler's gift.
 - At 360 by 640 and 844 by 390, the pass, the news, his cord and its controls are in view together. Each control is at least 40 pixels each way, and none moves as he ties.
