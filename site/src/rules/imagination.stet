@@ -1,8 +1,9 @@
-// What a runner pictures. Every figure in the sky comes from `imagine`.
+// What a runner pictures. Every figure in the sky comes from `imagine` or `guess_to_try`.
 import ./bundle { Good, Subject, for_errand }
 import ./guesses { Figure, Piece, guess }
 import ./keepsakes { keepsake_for }
-import ./life { Home, Life }
+import ./life { Home, Life, home_of }
+import ./rafter { HungCord }
 import ./sights { has_seen, is_around }
 
 pub fn imagine(life: Life, subject: Subject) -> Figure {
@@ -13,6 +14,16 @@ pub fn imagine(life: Life, subject: Subject) -> Figure {
   proof guesses_use_what_is_around(life.home(), subject)
   if not life.keepsakes.has(subject) { return guess(life.home(), subject) }
   Figure { thought: keepsake_for(subject).lesson, pieces: [Piece { shape: :real(subject) }] }
+}
+
+// Returns the guess of the runner who tied a cord, if it's one for this runner to try. He can't
+// picture a shape that he hasn't seen, and what a traveler has put right for him stays right.
+pub fn guess_to_try(life: Life, hung: HungCord) -> Figure? {
+  subject = Subject.good(hung.cord.good)
+  if life.keepsakes.has(subject) { return none }
+  figure = guess(home_of(hung.generation), subject)
+  is_picturable = figure.pieces.all(piece => has_seen(life, piece.shape))
+  if is_picturable and figure != imagine(life, subject) { figure } else { none }
 }
 
 proof fn guesses_use_what_is_around(home: Home, subject: Subject) {
