@@ -1,10 +1,11 @@
-import ../rules/bundle { Good, Subject, for_errand }
+import ../rules/bundle { Cord, Good, Subject, for_errand }
 import ../rules/flock { figure_height }
-import ../rules/helpers { picturing, play, play_until, wamans_fish }
+import ../rules/helpers { having_felt, picturing, play, play_until, wamans_fish }
 import ../rules/imagination { imagine }
 import ../rules/knots { Count }
 import ../rules/life { Life }
 import ../rules/narration { ingredients }
+import ../rules/rafter { HungCord }
 import ../rules/story { Stage }
 import ../rules/tying { OwnCord }
 import ./helpers as art_helpers { collage, count_patches, cropped, has_shape_of, is_at, shows }
@@ -231,7 +232,8 @@ test "a bare cord clears the sky of the bundle's figures, and of its own" {
   expect layer == Picture(pass_width, pass_height)
 }
 
-test "Kusi, who remembers nothing, gathers Waman's 102 fish knot by knot, and pictures his own" {
+test "Kusi, who remembers nothing, gathers 102 fish, and pictures Waman's and then his own" {
+  set_time_limit(120s)
   life = Life { errand: 14, rafter: [wamans_fish] }
   var story = Story(life)
   story.touch_hung(wamans_fish)
@@ -242,6 +244,43 @@ test "Kusi, who remembers nothing, gathers Waman's 102 fish knot by knot, and pi
     play(edit story, 600)
   }
 
-  play(edit story, 2000)
-  expect_sky(Scenery(), story, 102, imagine(life, :good(:fish)), imagine(life, :place(:sea)))
+  // He goes on to two, three, seven and eight seconds after the count's end, and a minute more.
+  scenery = Scenery()
+  for (ms, picturer) in [
+    (2000, Life {}),
+    (1000, Life {}),
+    (4000, life),
+    (1000, life),
+    (60_000, life),
+  ] {
+    play(edit story, ms)
+    expect_sky(scenery, story, 102, imagine(picturer, :good(:fish)), imagine(life, :place(:sea)))
+  }
+}
+
+test "a hung cord's count is in the sky before the change and after it, over his own horizon" {
+  set_time_limit(120s)
+  (waman, kusi, mayta) = (Life {}, Life { errand: 14 }, Life { errand: 28 })
+  (sinchi, corrected) = (Life { errand: 42 }, Life { ..kusi, keepsakes: [:good(:fish)] })
+
+  // Each has who feels the cord, who tied it, what it says, and whose picture comes first.
+  cases: List<(Life, Life, Cord, Life)> = [
+    (mayta, waman, Cord { good: :jaguar, count: 7 }, waman),
+    (mayta, kusi, Cord { good: :macaw, count: 23 }, kusi),
+    (kusi, waman, Cord { good: :fish, count: 5 }, waman),
+    (kusi, waman, Cord { good: :lord, count: 1 }, waman),
+    (sinchi, kusi, Cord { good: :cup, count: 140 }, kusi),
+    (sinchi, waman, Cord { good: :fish, count: 40 }, sinchi),
+    (mayta, kusi, Cord { good: :fish, count: 12 }, mayta),
+    (corrected, waman, Cord { good: :fish, count: 12 }, corrected),
+  ]
+
+  (life, tier, cord, first) = each(cases)
+  hung = HungCord { generation: tier.generation(), cord }
+  (scenery, horizon) = (Scenery(), imagine(life, :place(cord.good.place)))
+  var story = having_felt(Life { ..life, rafter: [hung] }, hung)
+  for (ms, picturer) in [(3000, first), (5000, life)] {
+    play(edit story, ms)
+    expect_sky(scenery, story, cord.count, imagine(picturer, :good(cord.good)), horizon)
+  }
 }

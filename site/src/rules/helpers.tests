@@ -29,3 +29,11 @@ pub fn picturing(life: Life, good: Good) -> Story {
   for _ in 0..200 { story.daydream(100) }
   story
 }
+
+// Returns a story in which his thumb has just got to the end of a hung cord.
+pub fn having_felt(life: Life, hung: HungCord) -> Story {
+  var story = Story(life)
+  story.touch_hung(hung)
+  while story.is_thumb_moving() { play(edit story, 100) }
+  story
+}

@@ -1,8 +1,12 @@
 // A cord that he has out while the story stands still.
+import ./imagination { guess_to_try }
 import ./life { Life }
 import ./rafter { HungCord }
 import ./reading { Reading, settled_ms }
 import ./tying { OwnCount, Step }
+
+// How long after a hung cord's count he keeps to the guess of the runner who tied it.
+pub const trial_ms = 5000
 
 // A step that was asked for, and what his cord said before it.
 pub data Attempt { step: Step, count: OwnCount }
@@ -16,6 +20,10 @@ pub type Feeling { pub readonly hung: HungCord, pub readonly reading: Reading }
 
 pub fn Feeling.new(hung: HungCord) -> Feeling { Feeling { hung, reading: Reading(hung.cord) } }
 pub fn Feeling.hurry(edit self) { @reading.feel_next() }
+
+pub fn Feeling.is_trying_guess(self, life: Life) -> Bool {
+  @reading.is_done and @reading.idle_ms < trial_ms and guess_to_try(life, @hung) is not none
+}
 
 pub type Interlude = tying(Tying) | feeling(Feeling)
 

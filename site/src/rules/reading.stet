@@ -8,8 +8,9 @@ pub const slide_ms = 600
 // How long a cloud takes to change its shape.
 pub const change_ms = 1200
 
-// After this a finished reading stops changing, so that a paused page has nothing to repaint.
-pub const settled_ms = 5000
+// After this a finished reading stops changing, so that a paused page has nothing to repaint. It
+// leaves time to try an old runner's guess, and then to change it.
+pub const settled_ms = 7000
 
 // He has passed `felt` knots. `idle_ms` is the time since the last of them, or since he finished.
 pub type Reading {

@@ -1,7 +1,8 @@
 // What's in the sky at this point in the story.
 import ./bundle { Good, Subject }
 import ./guesses { Figure, Piece }
-import ./imagination { imagine }
+import ./imagination { guess_to_try, imagine }
+import ./interlude { trial_ms }
 import ./life { Life }
 import ./reading { change_ms }
 import ./sights { has_seen }
@@ -10,18 +11,28 @@ import ./story { Story }
 // A cloud that's on its way from one figure to another, where none is a plain cloud.
 pub data Change { from: Figure? = none, to: Figure? = none, share: F64 = 1.0 }
 
-// A count takes shape once it's finished, and takes another when a gift or a new runner comes.
+// A count takes shape once it's finished, and takes another when a gift or a new runner comes. A
+// hung cord's count may go by way of the old man's guess.
 pub fn change_in(story: Story, subject: Subject) -> Change {
   spec is_counted = story.reading_on_show()?.is_done == true
   spec is_retold = story.stage is :gift_given(_) | :farewell
-  claim result.to == if is_counted { some(imagine(story.life, subject)) } else { none }
-  claim result.from == if is_retold { some(imagine(story.bearer, subject)) } else { none }
+  spec old_guess = guess_due(story, subject)
+  spec since_count_ms = story.reading_on_show()?.idle_ms else 0
+  spec has_tried = old_guess is not none and since_count_ms >= 5000
+  claim if old_guess is not none and not has_tried {
+    result.to == old_guess and result.from is none
+  } else {
+    result.to == if is_counted { some(imagine(story.life, subject)) } else { none }
+      and result.from == if is_retold { some(imagine(story.bearer, subject)) } else { old_guess }
+  }
 
   // Nothing is left of the earlier shape after two seconds.
   spec changing_ms = if is_retold {
     story.stage_ms
+  } else if has_tried {
+    since_count_ms - 5000
   } else {
-    story.reading_on_show()?.idle_ms else 0
+    since_count_ms
   }
 
   claim if changing_ms >= 2000 { result.share == 1.0 }
@@ -39,11 +50,29 @@ pub fn change_in(story: Story, subject: Subject) -> Change {
   reading = story.reading_on_show() else return Change {}
   if not reading.is_done { return Change {} }
   to = imagine(story.life, subject)
+  if story.interlude is some(:feeling(feeling))
+      and subject == :good(reading.cord.good)
+      and guess_to_try(story.life, feeling.hung) is some(tried) {
+    if feeling.is_trying_guess(story.life) {
+      return Change { to: tried, share: share_after(reading.idle_ms) }
+    }
+
+    return Change { from: tried, to, share: share_after(reading.idle_ms - trial_ms) }
+  }
+
   if story.stage is :gift_given(_) | :farewell {
     Change { from: imagine(story.bearer, subject), to, share: share_after(story.stage_ms) }
   } else {
     Change { to, share: share_after(reading.idle_ms) }
   }
+}
+
+// An old guess is only for the things on a hung cord that he has felt to its end, and so is never
+// for their place, a bundle's cord or his own.
+spec fn guess_due(story: Story, subject: Subject) -> Figure? {
+  some(:feeling(feeling)) = story.interlude else return none
+  is_due = feeling.reading.is_done and subject == :good(feeling.hung.cord.good)
+  if is_due { guess_to_try(story.life, feeling.hung) } else { none }
 }
 
 spec fn is_known_to(life: Life, cloud: Figure?) -> Bool {
