@@ -3,8 +3,8 @@ import ./art/cloud { sprite_of }
 import ./canvas { Drawing }
 import ./playback
 import ./rules/bundle { Subject }
-import ./rules/imagination { imagine }
 import ./rules/narration
+import ./rules/vision { change_in }
 
 pub view Captions() {
   <p class="news" role="status">{narration.news(playback.story)}</p>
@@ -31,11 +31,14 @@ pub view Captions() {
   </div>
 }
 
+// Describes the shape that the clouds have, or are taking.
 view Thought(subject: Subject) {
+  figure = change_in(playback.story, subject).to else return
+
   <ul class="ingredients" aria-label="Pictured from">
-    for shape in narration.ingredients(playback.story, subject) key narration.title_of(shape) {
+    for shape in narration.ingredients(figure) key narration.title_of(shape) {
       <li><Drawing picture={sprite_of(shape).enlarged(2)}/>{narration.title_of(shape)}</li>
     }
   </ul>
-  <p>{imagine(playback.story.life, subject).thought}</p>
+  <p>{figure.thought}</p>
 }

@@ -1,7 +1,7 @@
-import test_tabs { BrowserTab, css, wait }
+import test_tabs { BrowserTab, becomes_true, css, wait }
 import ./helpers {
-  click_times, count_shown, hurry, hurry_until, is_available, is_inside, knots_shown, offered,
-  tab_with,
+  click_times, count_shown, herd_size, hurry, hurry_until, is_available, is_inside, knots_shown,
+  offered, tab_with,
 }
 
 with test_tabs
@@ -45,6 +45,7 @@ test "Waman leaves 102 fish on the rafter, where they outlast Kusi's knots and a
     expect count_shown(tab) == sum
   }
 
+  wait(7s)
   expect tab.texts(css(".ingredients li"))
     == ["a guinea pig", "a weaver's comb", "a potato leaf", "a woven belt"]
   expect knots_shown(tab) == [1, 0, 2]
@@ -122,4 +123,100 @@ test "an eighth cord moves the others along the rafter, and Begin again clears t
 test "with a full rafter and a cord to tie, nothing breaks under random clicks and reloads" {
   set_time_limit(120s)
   tab_with("\{\"errand\":111,\"felt\":[\"crab\"],\"rafter\":[{full_rafter}]}").run_random_steps(40)
+}
+
+// Touches a cord on the rafter, and waits until its count has just ended.
+fn feel_to_end(tab: BrowserTab, cord: Str) {
+  tab.click(cord)
+  expect becomes_true(10s, () => not count_shown(tab).ends_with("…"))
+}
+
+// Returns the news, the count, its pieces, and the pieces of its place.
+fn words(tab: BrowserTab) -> List<Text> { tab.texts(css(".news, #count h2, .ingredients li")) }
+fn thought(tab: BrowserTab) -> Text { tab.texts(css("#count p")).join("") }
+
+const kusi_tries = "Kusi tries old Waman's guess first."
+const kusi_pictures = "Kusi pictures what Waman tied, in his own way."
+
+fn expect_llamas(tab: BrowserTab, count: Str) {
+  expect words(tab) == [kusi_tries, count, "a llama", "a potato leaf", "a woven belt"]
+  expect thought(tab)
+    == "They go about in herds and are good dried, so they're small llamas, with fins."
+}
+
+fn expect_guinea_pigs(tab: BrowserTab, count: Str) {
+  expect words(tab)
+    == [kusi_pictures, count, "a guinea pig", "a weaver's comb", "a potato leaf", "a woven belt"]
+  expect thought(tab).starts_with("Plump, quick and hard to hold")
+}
+
+test "Kusi tries Waman's llamas first, and then keeps to his own guinea pigs" {
+  set_time_limit(120s)
+  tab = tab_with(with_fish_hung)
+  feel_to_end(tab, feel_fish)
+  wait(3s)
+  expect_llamas(tab, "102 fish")
+  for time in [5s, 1m] {
+    wait(time)
+    expect_guinea_pigs(tab, "102 fish")
+  }
+}
+
+fn hung_text(generation: Int, good: Str, count: Int) -> Text {
+  "\{\"generation\":{generation},\"cord\":\{\"good\":\"{good}\",\"count\":{count}}}"
+}
+
+test "Mayta tries Waman's jaguars and Kusi's macaws, both over his own reeds" {
+  set_time_limit(120s)
+  rafter = "{hung_text(0, "jaguar", 7)},{hung_text(1, "macaw", 23)}"
+  tab = tab_with("\{\"errand\":28,\"rafter\":[{rafter}]}")
+  feel_to_end(tab, "Feel Waman's cord of jaguars")
+  wait(3s)
+  expect words(tab)
+    == ["Mayta tries old Waman's guess first.", "7 jaguars", "a fox", "a potato", "a reed"]
+  wait(5s)
+  expect words(tab)[1..] == ["7 jaguars", "a fox", "an egg", "a reed"]
+
+  feel_to_end(tab, "Feel Kusi's cord of macaws")
+  wait(3s)
+  expect words(tab)
+    == ["Mayta tries old Kusi's guess first.", "23 macaws", "a condor", "his pot", "a reed"]
+  wait(5s)
+  expect words(tab)[1..] == ["23 macaws", "a duck", "a feather", "a potato leaf", "a reed"]
+}
+
+test "Sinchi guesses as Waman did, so he has nothing to try" {
+  set_time_limit(120s)
+  tab = tab_with("\{\"errand\":42,\"rafter\":[{hung_text(0, "fish", 40)}]}")
+  feel_to_end(tab, feel_fish)
+  wait(3s)
+  news = "Sinchi pictures what Waman tied, in his own way."
+  expect words(tab) == [news, "40 fish", "a llama", "a potato leaf", "a terrace"]
+  expect herd_size(tab) == 40
+  tab.click("Feel the cord of fish")
+  expect count_shown(tab) == "…"
+}
+
+test "Kusi tries the guess that Waman had before he was given a real fish" {
+  set_time_limit(120s)
+  tab = tab_with(`{"errand":13,"keepsakes":[{"good":"fish"},{"good":"macaw"}]}`)
+  tab.click("Tie a cord")
+  click_times(tab, "Tie a one", 5)
+  expect tab.texts(css("#count h2, #count li")) == ["5 fish", "a dried fish"]
+  tab.click("Put it away")
+  hurry_until(tab, "That was Waman's last bundle.")
+  hurry_until(tab, "He gets his breath back")
+  tab.click("Pause")
+  wall = tab.texts(css(".wall li"))
+  expect wall.size == 1 and wall[0].contains("an elderly macaw")
+
+  feel_to_end(tab, feel_fish)
+  wait(3s)
+  expect_llamas(tab, "5 fish")
+  wait(5s)
+  expect_guinea_pigs(tab, "5 fish")
+  for _ in 0..2 {
+    expect tab.texts(css(".wall li")) == wall and hung_counts(tab) == [5]
+    tab.reload()
+  }
 }

@@ -73,8 +73,8 @@ test "the horizon can't be taken for more fish, rafts, crabs or cotton plants" {
   draw_count(edit sky, story)
   expect count_patches(sky.width, sky.height, (x, y) => sky.at(x, y) is not none) == count
 
-  horizon = ingredients(story, :place(story.bundle.place))
-  expect ingredients(story, :good(good)).filter(shape => horizon.has(shape)) == []
+  horizon = ingredients(imagine(story.life, :place(story.bundle.place)))
+  expect ingredients(imagine(story.life, :good(good))).filter(shape => horizon.has(shape)) == []
 }
 
 fn plain_cloud() -> Picture {

@@ -1,7 +1,7 @@
 // The words that go with the pictures.
-import ./bundle { Cord, Subject }
+import ./bundle { Cord }
 import ./calendar { lighting_at, season_at }
-import ./imagination { imagine }
+import ./guesses { Figure }
 import ./interlude { Attempt, Interlude }
 import ./keepsakes { keepsake_for }
 import ./knots { max_count }
@@ -58,7 +58,9 @@ fn news_during(interlude: Interlude, life: Life) -> Text {
     } else {
       "This is {life.name()}'s own cord. It will hang on the rafter when he goes."
     }
-    :feeling(feeling) => if feeling.reading.is_done {
+    :feeling(feeling) => if feeling.is_trying_guess(life) {
+      "{life.name()} tries old {name_of(feeling.hung.generation)}'s guess first."
+    } else if feeling.reading.is_done {
       "{life.name()} pictures what {name_of(feeling.hung.generation)} tied, in his own way."
     } else {
       "His thumb goes down {name_of(feeling.hung.generation)}'s cord. Touch it to hurry him."
@@ -99,10 +101,10 @@ pub fn headline(reading: Reading) -> Text {
 
 fn quantity(cord: Cord) -> Text { cord.count.with_noun(cord.good.singular, cord.good.plural) }
 
-// Returns each shape that goes into his picture of a subject, once.
-pub fn ingredients(story: Story, subject: Subject) -> List<Shape> {
+// Returns each shape that goes into a figure, once.
+pub fn ingredients(figure: Figure) -> List<Shape> {
   var shapes = List<Shape>()
-  for piece in imagine(story.life, subject).pieces {
+  for piece in figure.pieces {
     if not shapes.has(piece.shape) { shapes.push(piece.shape) }
   }
 
