@@ -84,6 +84,7 @@ test "a hung cord is hurried by keyboard or by the pass, and stays out through a
   tab.store(:unsent, "life", with_fish_hung.replace("14", "15"))
   wait(4s)
   expect count_shown(tab) == "102 fish"
+  wait(5s)
   tab.click(css("#pass"))
   expect count_shown(tab) == "…"
   tab.press_in("Put it away", "enter")
@@ -219,4 +220,28 @@ test "Kusi tries the guess that Waman had before he was given a real fish" {
     expect tab.texts(css(".wall li")) == wall and hung_counts(tab) == [5]
     tab.reload()
   }
+}
+
+test "touches do nothing until Kusi's own picture has formed, and then he tries Waman's again" {
+  set_time_limit(120s)
+  tab = tab_with(with_fish_hung)
+  feel_to_end(tab, feel_fish)
+  cord = each(feel_fish, "Feel the cord of fish")
+  wait(1s)
+  tab.click(cord)
+  wait(2s)
+  tab.click(css("#pass"))
+  expect_llamas(tab, "102 fish")
+  wait(2s)
+  tab.click(cord)
+  wait(3s)
+  expect_guinea_pigs(tab, "102 fish")
+
+  tab.click(css("#pass"))
+  expect count_shown(tab) == "…"
+  expect becomes_true(10s, () => count_shown(tab) == "102 fish")
+  wait(3s)
+  expect_llamas(tab, "102 fish")
+  wait(5s)
+  expect_guinea_pigs(tab, "102 fish")
 }

@@ -15,8 +15,8 @@ test "each knot sounds once, and a trumpet announces each runner" {
 test "a hung cord sounds as a bundle's does, and tying is silent" {
   var story = Story(Life { errand: 14, rafter: [wamans_fish] }), heard = List<Cue>()
   story.touch_hung(wamans_fish)
-  for frame in 0..60 {
-    if frame == 50 { story.take_out_own_cord() }
+  for frame in 0..110 {
+    if frame == 100 { story.take_out_own_cord() }
     earlier = story
     story.take_step(:tie(:one))
     play(edit story, 100)

@@ -2,7 +2,7 @@
 import ./imagination { guess_to_try }
 import ./life { Life }
 import ./rafter { HungCord }
-import ./reading { Reading, settled_ms }
+import ./reading { Reading, change_ms, settled_ms }
 import ./tying { OwnCount, Step }
 
 // How long after a hung cord's count he keeps to the guess of the runner who tied it.
@@ -23,6 +23,12 @@ pub fn Feeling.hurry(edit self) { @reading.feel_next() }
 
 pub fn Feeling.is_trying_guess(self, life: Life) -> Bool {
   @reading.is_done and @reading.idle_ms < trial_ms and guess_to_try(life, @hung) is not none
+}
+
+// Says whether the clouds have become his own picture.
+pub fn Feeling.has_taken_shape(self, life: Life) -> Bool {
+  start_ms = if guess_to_try(life, @hung) is none { 0 } else { trial_ms }
+  @reading.is_done and @reading.idle_ms >= start_ms + change_ms
 }
 
 pub type Interlude = tying(Tying) | feeling(Feeling)

@@ -327,9 +327,7 @@ pub fn Story.take_step(edit self, step: Step) {
 pub fn Story.touch_hung(edit self, hung: HungCord) {
   claim stands_still(old self, self) and only_remembers(old self, self)
   claim if @stage is :announced | :carrying | :handing_over | :resting and @life.rafter.has(hung) {
-    @interlude is some(:feeling(later))
-      and later.hung == hung
-      and is_one_touch_on(old @interlude, later)
+    @interlude is some(:feeling(later)) and later.hung == hung and is_one_touch_on(old self, later)
   } else {
     identical(self, old self)
   }
@@ -338,7 +336,7 @@ pub fn Story.touch_hung(edit self, hung: HungCord) {
   was_counting = @is_thumb_moving()
   if edit @interlude is some(:feeling(feeling))
       and feeling.hung == hung
-      and not feeling.reading.has_taken_shape() {
+      and not feeling.has_taken_shape(@life) {
     feeling.hurry()
   } else {
     @interlude = :feeling(Feeling(hung))
@@ -347,11 +345,12 @@ pub fn Story.touch_hung(edit self, hung: HungCord) {
   if was_counting { @note_count() }
 }
 
-// A touch moves him on by just one knot, and never undoes a count whose clouds are still forming.
-spec fn is_one_touch_on(interlude: Interlude?, later: Feeling) -> Bool {
-  if interlude is some(:feeling(earlier))
+// A touch moves him on by just one knot, and never undoes a count before his own picture has
+// formed.
+spec fn is_one_touch_on(story: Story, later: Feeling) -> Bool {
+  if story.interlude is some(:feeling(earlier))
       and earlier.hung == later.hung
-      and not earlier.reading.has_taken_shape() {
+      and not earlier.has_taken_shape(story.life) {
     if earlier.reading.is_done {
       later == earlier
     } else {

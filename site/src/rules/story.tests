@@ -1,4 +1,4 @@
-import ./helpers { picturing, play, play_until, wamans_fish }
+import ./helpers { having_felt, picturing, play, play_until, wamans_fish }
 
 test "he carries one bundle east, and the next one back" {
   var story = Story(Life {})
@@ -216,4 +216,38 @@ test "a hung cord is remembered only if it's felt to the end, and has no say in 
   play_until(edit story, :gift_given(:good(:cup)))
   story.touch_hung(wamans_fish)
   expect story.interlude is none
+}
+
+test "a hung cord starts over only once his own picture has taken shape" {
+  // Kusi tries Waman's guess first, unless he has a real fish. Sinchi has nothing to try.
+  cases: List<(Life, Int)> = [
+    (Life { errand: 14 }, 6200),
+    (Life { errand: 14, keepsakes: [:good(:fish)] }, 1200),
+    (Life { errand: 42 }, 1200),
+  ]
+
+  (life, forming_ms) = each(cases)
+  var story = having_felt(Life { ..life, rafter: [wamans_fish] }, wamans_fish)
+  for _ in 0..forming_ms / 100 {
+    untouched = story
+    story.touch_hung(wamans_fish)
+    expect story == untouched
+    play(edit story, 100)
+  }
+
+  story.touch_hung(wamans_fish)
+  expect story.reading_on_show()?.tally() == 0
+}
+
+test "at any moment of a try, he can put the cord away or take out another" {
+  macaws = HungCord { generation: 1, cord: bundle.Cord { good: :macaw, count: 23 } }
+  var story = having_felt(Life { errand: 28, rafter: [wamans_fish, macaws] }, wamans_fish)
+  play(edit story, each(0, 600, 3000, 5600))
+  var other = copy story, own = copy story
+  other.touch_hung(macaws)
+  expect other.interlude == :feeling(Feeling(macaws))
+  own.take_out_own_cord()
+  expect own.interlude is some(:tying(_))
+  story.put_away()
+  expect story.interlude is none and story.life.remembered() == [:fish]
 }
