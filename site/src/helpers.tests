@@ -50,6 +50,14 @@ pub fn knots_shown(tab: BrowserTab) -> List<Int> {
   })
 }
 
+// The road goes by as he runs, and changes color with the hour.
+pub fn road(tab: BrowserTab) -> List<TestColor> {
+  List.filled_by(
+    24,
+    index => tab.color_at(css("#pass"), F64(38 * index), F64(470 + index % 6 * 10)),
+  )
+}
+
 pub fn is_available(tab: BrowserTab, control: Str) -> Bool {
   tab.attribute(control, "aria-disabled") != "true"
 }

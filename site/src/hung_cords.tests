@@ -1,7 +1,7 @@
 import test_tabs { BrowserTab, becomes_true, css, wait }
 import ./helpers {
   click_times, count_shown, herd_size, hurry, hurry_until, is_available, is_inside, knots_shown,
-  offered, tab_with,
+  offered, road, tab_with,
 }
 
 with test_tabs
@@ -244,4 +244,47 @@ test "touches do nothing until Kusi's own picture has formed, and then he tries 
   expect_llamas(tab, "102 fish")
   wait(5s)
   expect_guinea_pigs(tab, "102 fish")
+}
+
+test "his own cord skips the old guess, and a try leaves the paused pass where it was" {
+  set_time_limit(120s)
+  tab = tab_with(with_fish_hung)
+  wait(6s)
+  tab.click("Pause")
+  (spot, hour) = (road(tab), tab.texts(css(".dateline")))
+
+  feel_to_end(tab, feel_fish)
+  wait(3s)
+  expect_llamas(tab, "102 fish")
+  tab.click("Tie a cord")
+  expect offered(tab) == ["fish"]
+  always(
+    () => not tab.has_text(css(".thoughts"), "a llama"),
+    () => {
+      click_times(tab, "Tie a one", 3)
+      wait(2s)
+    },
+  )
+
+  expect words(tab)[1..]
+    == ["3 fish", "a guinea pig", "a weaver's comb", "a potato leaf", "a woven belt"]
+  tab.click("Put it away")
+  wait(2s)
+  expect (road(tab), tab.texts(css(".dateline"))) == (spot, hour)
+  expect tab.attribute("Pause", "aria-pressed") == "true"
+}
+
+test "on a phone, the pass, the news and the cord stay in view and keep still through a try" {
+  set_time_limit(120s)
+  (width, height) = each((360, 640), (844, 390))
+  tab = tab_with(with_fish_hung, width: width, height: height)
+  parts = css("#pass, .news, #close-up, #lone-cord, .in-hand button")
+  feel_to_end(tab, feel_fish)
+  wait(3s)
+  expect_llamas(tab, "102 fish")
+  at_first = tab.bounding_boxes(parts)
+  expect at_first.size == 6 and at_first.all(box => is_inside(box, width, height))
+  wait(5s)
+  expect_guinea_pigs(tab, "102 fish")
+  expect tab.bounding_boxes(parts) == at_first
 }

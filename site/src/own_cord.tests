@@ -1,7 +1,7 @@
-import test_tabs { BoundingBox, BrowserTab, TestColor, becomes_true, css, wait }
+import test_tabs { BoundingBox, BrowserTab, becomes_true, css, wait }
 import ./helpers {
   click_times, count_shown, herd_size, hurry, hurry_until, is_available, is_inside, knots_shown,
-  offered, tab_with,
+  offered, road, tab_with,
 }
 
 with test_tabs
@@ -21,14 +21,6 @@ fn expect_all_in_view(tab: BrowserTab, width: Int, height: Int) {
     expect min(box.width, box.height) >= 40.0
       and boxes.filter(other => other.overlaps(box)) == [box]
   }
-}
-
-// The road goes by as he runs, and changes color with the hour.
-fn road(tab: BrowserTab) -> List<TestColor> {
-  List.filled_by(
-    24,
-    index => tab.color_at(css("#pass"), F64(38 * index), F64(470 + index % 6 * 10)),
-  )
 }
 
 test "a visitor ties fish up to 140 and back, with every control in view and keeping still" {
