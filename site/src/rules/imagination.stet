@@ -26,6 +26,20 @@ pub fn guess_to_try(life: Life, hung: HungCord) -> Figure? {
   if is_picturable and figure != imagine(life, subject) { figure } else { none }
 }
 
+// What he tries is what the old man pictured before any traveler put it right. He tries it whenever
+// it's unlike his own picture, unless he has the real thing or hasn't seen all that's in it.
+pub proof fn he_tries_the_old_mans_guess(life: Life, elder: Life, hung: HungCord) {
+  spec subject = Subject.good(hung.cord.good)
+
+  require elder.generation() == hung.generation and not elder.keepsakes.has(subject)
+
+  spec old_guess = imagine(elder, subject)
+  spec is_tried = old_guess.pieces != imagine(life, subject).pieces
+    and not life.keepsakes.has(subject)
+    and every piece in old_guess.pieces { has_seen(life, piece.shape) }
+  claim guess_to_try(life, hung) == if is_tried { some(old_guess) } else { none }
+}
+
 proof fn guesses_use_what_is_around(home: Home, subject: Subject) {
   claim every piece in guess(home, subject).pieces {
     piece.shape is :familiar(thing) and is_around(home, thing)
@@ -43,6 +57,13 @@ pub proof fn the_horizon_never_passes_for_the_count(life: Life, errand: Size) {
 // That goes for a cord that's in no bundle too, which is pictured over its thing's own place.
 pub proof fn no_thing_passes_for_its_place(life: Life, good: Good) {
   claim share_no_piece(imagine(life, :place(good.place)), imagine(life, :good(good)))
+}
+
+// And it goes for an old man's guess, which is pictured over the serving runner's own horizon.
+pub proof fn no_old_guess_passes_for_the_place(life: Life, hung: HungCord) {
+  claim if guess_to_try(life, hung) is some(tried) {
+    share_no_piece(imagine(life, :place(hung.cord.good.place)), tried)
+  }
 }
 
 spec fn share_no_piece(figure: Figure, other: Figure) -> Bool {

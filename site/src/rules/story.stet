@@ -244,6 +244,11 @@ pub fn Story.daydream(edit self, ms: Tick) {
       and keeps_pace(earlier.reading, later.reading, ms)
   }
 
+  // The time since a hung cord's count ended runs true for seven seconds, so every try ends.
+  claim if old @interlude is some(:feeling(earlier)) and earlier.reading.is_done {
+    @reading_on_show()?.idle_ms == min(earlier.reading.idle_ms + ms, 7000)
+  }
+
   was_counting = @is_thumb_moving()
   if edit @interlude is some(interlude) {
     interlude.advance(@life, ms)

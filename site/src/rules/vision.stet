@@ -2,8 +2,9 @@
 import ./bundle { Good, Subject }
 import ./guesses { Figure, Piece }
 import ./imagination { guess_to_try, imagine }
-import ./interlude { trial_ms }
+import ./interlude { Feeling, trial_ms }
 import ./life { Life }
+import ./rafter { HungCord }
 import ./reading { change_ms }
 import ./sights { has_seen }
 import ./story { Story }
@@ -45,6 +46,11 @@ pub fn change_in(story: Story, subject: Subject) -> Change {
   spec is_same_man = story.life.generation() == story.bearer.generation()
   claim if is_counted and is_same_man and story.bearer.keepsakes.has(subject) {
     is_real(result.to, subject) and (result.from is none or is_real(result.from, subject))
+  }
+
+  // That goes for a hung cord too, whatever the runner who tied it made of the thing.
+  claim if is_counted and story.interlude is not none and story.life.keepsakes.has(subject) {
+    is_real(result.to, subject) and result.from is none
   }
 
   reading = story.reading_on_show() else return Change {}
@@ -104,6 +110,29 @@ fn having_touched(take story: Story, good: Good) -> Story {
   story
 }
 
+// From a hung cord's end, the sky has its whole count, and a touch does nothing until the clouds
+// are his own picture. After that a touch starts it over.
+pub proof fn a_touch_waits_for_his_own_picture(story: Story, feeling: Feeling) {
+  require story.interlude == :feeling(feeling) and feeling.reading.is_done
+  require story.life.rafter.has(feeling.hung)
+
+  spec subject = Subject.good(feeling.hung.cord.good)
+  spec change = change_in(story, subject)
+  spec is_his_own = change.to == imagine(story.life, subject) and change.share == 1.0
+  spec touched = having_touched_hung(story, feeling.hung)
+  claim story.reading_on_show()?.tally() == feeling.hung.cord.count
+  claim if is_his_own {
+    touched.interlude == :feeling(Feeling(feeling.hung))
+  } else {
+    touched == story
+  }
+}
+
+fn having_touched_hung(take story: Story, hung: HungCord) -> Story {
+  story.touch_hung(hung)
+  story
+}
+
 // How far the distant place has risen from behind the hills, from 0 to 1. It sinks as he rests.
 pub fn rise_of_place(story: Story) -> F64 {
   spec has_settled = story.reading_on_show() is some(felt) and felt.is_done and felt.idle_ms >= 2000
@@ -128,7 +157,7 @@ pub fn solidity(story: Story) -> F64 {
 fn is_fading(story: Story) -> Bool { story.stage == :resting and story.interlude is none }
 
 fn share_after(ms: Int) -> F64 {
-  claim if ms >= change_ms { result == 1.0 }
+  claim (result == 1.0) == (ms >= change_ms)
 
   F64(min(ms, change_ms)) / F64(change_ms)
 }
