@@ -28,17 +28,18 @@ The proofs cover the story as values: the knots, the figures, the spots in the s
 |-|-|-|
 | The knots are honest base-ten numbers. | A cord has as many hundreds, tens and ones as its count's digits, in that order. He feels those very knots, one at a time, on the cord that was touched: a touch moves him on by one, and so does each wait, until the cord ends. A finished reading comes to its count. | The drawing of the knots, which is read back for every count from 1 to 140, and from the close-ups of 42 bundles. The numerals, and that felt knots turn white. |
 | The clouds show that many things. | The layout gives one spot for each cloud that's asked for. All are in the sky, and no two touch, however they drift. He has looked up before he feels the first knot. Until they have taken shape, touching their cord or the pass never sets the count back. His picture of a place shares no piece with his picture of anything that's counted from it. | That one cloud is drawn for each thing counted so far, until they fade as he rests. That each finished figure is in one piece, and that looking up clears the ordinary clouds. |
-| He never pictures a shape that he hasn't seen. | Every piece of every figure, even one that a cloud is changing from, is one of his keepsakes or is on the lists of what's around him. The figure that fades at a farewell is the old man's, and is judged by what he saw. | That everything on those lists comes into view during each kind of runner's life. That each cloud has the shape of its pieces' drawings, and that each shape has its own drawing, which is known by a detail that no other has. So a swap of any two fails. |
-| A real object corrects that part of his sky for good. | He pictures the real thing just when he has its keepsake, which changes no other figure. Travelers come and choose their gifts as is said below, and always leave them. Nothing else in the story adds a keepsake, and none is lost until his farewell at 55. | That the gift is drawn in his hands and on his wall. That keepsakes outlast a reload, a second tab, a tab that missed a save, and a simulated crash. |
+| He never pictures a shape that he hasn't seen. | Every piece of every figure, even an old man's guess that he tries or one that a cloud is changing from, is one of his keepsakes or is on the lists of what's around him. The figure that fades at a farewell is the old man's, and is judged by what he saw. | That everything on those lists comes into view during each kind of runner's life. That each cloud has the shape of its pieces' drawings, and that each shape has its own drawing, which is known by a detail that no other has. So a swap of any two fails. |
+| A real object corrects that part of his sky for good. | He pictures the real thing just when he has its keepsake, which changes no other figure. No hung cord turns it back into a guess. Travelers come and choose their gifts as is said below, and always leave them. Nothing else in the story adds a keepsake, and none is lost until his farewell at 55. | That the gift is drawn in his hands and on his wall. That keepsakes outlast a reload, a second tab, a tab that missed a save, and a simulated crash. |
 | He has never been farther than the next hut. | While he serves, his position is always between his two posts. His last run ends at the one by his own hut. | That he's drawn there, with a hut just beyond each post. |
 | He slows, until a younger runner brings different clouds. | After the same time on the road an older man is never ahead, and he's still running when a younger one arrives. Each errand ages him. He's replaced at 55 and at no other age, by a boy of 16 from another kind of home, whose every guess is made from a different set of things. | That the page keeps the story's clock going, that he's drawn older, and that the sky is redrawn. |
 | He remembers what he has felt to the end. | A touch or a wait adds a memory just when a count ends, and only of that cord's thing. The list to choose from has just those things and his keepsakes' things. Time takes none away while he serves, and a new runner has only his keepsake's. | That the page offers that list. That memories, his cord and the rafter outlast a reload, are shared by tabs, and go at Begin again. |
 | His own cord is an honest number too. | A step changes its count by that knot's worth, or by nothing if that would go above 140 or below 0. A choice keeps the count, and is of something that he remembers. The exchanges that are worked out for the news account for every knot that comes or goes. The count that's given to the sky is the cord's, and what's proved above of knots, spots and shapes holds for it and for a hung cord. | The words of the news. The drawing of his cord and its numeral, which is read back from 0 to 140. That its figures and their place are drawn within two seconds, and none for a bare cord. |
 | A cord that's out leaves the story where it was. | Taking one out, tying, choosing, feeling, waiting and putting it away leave the hour, the stage, his spot and the bundle's count as they were, and the gift goes by that count. No cord is out during a visit or a farewell. At any other time a hung one can be, and so can his own if he remembers something. | That a pause holds and a hurry ends. That another tab's knot doesn't move him. |
 | A hung cord says just what its runner left on it. | Nothing in the story changes the rafter but a farewell. That hangs his thing and his count as his, unless the cord is bare, and drops only the oldest of seven. The rest keep their order. A runner feels the very cord that was touched, one knot at a time. | That it's saved, and taken up from another tab. Its label, and its drawing, which is read back for every count. |
+| He tries the old man's guess first. | The guess is that runner's own from before any gift. It's tried just when it's unlike his own picture, he lacks the thing's keepsake, and he has seen every piece. The sky is given it in full by two seconds and until five, and his own picture in full by seven, with the cord's whole count throughout. The place, a bundle's cord and his own cord never get an old guess, and it shares no piece with his horizon. A touch changes nothing until his own picture has formed, and then starts the count over. Trying changes nothing on the rafter or the wall. | That so many figures are drawn in each shape, before the change and after it. Partway through it, only an eye has checked them. The captions and the news. That there's no new sound, and that a touch of the pass counts as one of the cord. |
 | The pass goes through dawns, rains and frosts, and the sea moves. | | The sky and the grass by hour and season, the stars, rain and frost each in its own season, and the sea's drift and swell. |
 
-There are eight colors because a picture's pixels are of a type that has eight cases, and it's tested that each is written for the canvas as its own color. It's also proved that Begin again happens only after a yes, and that only it and the story's own saving write the save. Which moments make a sound is tested, and so is that turning it off hushes the speaker. No test goes past the speaker to the notes themselves, and nobody has listened to them. It's tested that the trumpet, the fire, the pets and the gifts stand out whole in the close view, and that nobody stops on a thing along the road. The layout is only tested, in Chromium and in one font: what's in view on five sizes of phone, his cord's controls and the outlines at 360 by 640 and 844 by 390, and that nothing jumps in thirty windows. Nothing but an eye checks that a drawing is a good likeness.
+There are eight colors because a picture's pixels are of a type that has eight cases, and it's tested that each is written for the canvas as its own color. It's also proved that Begin again happens only after a yes, and that only it and the story's own saving write the save. Which moments make a sound is tested, and so is that turning it off hushes the speaker. No test goes past the speaker to the notes themselves, and nobody has listened to them. It's tested that the trumpet, the fire, the pets and the gifts stand out whole in the close view, and that nobody stops on a thing along the road. The layout is only tested, in Chromium and in one font: what's in view on five sizes of phone, his cord's controls, the outlines and a try of the old guess at 360 by 640 and 844 by 390, and that nothing jumps in thirty windows. Nothing but an eye checks that a drawing is a good likeness.
 
 ## His own cord, and the rafter
 
