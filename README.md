@@ -22,24 +22,32 @@ Trying the old man's guess clashes with two rules in SPEC.md. On just those cord
 
 ## The rules that it keeps
 
-The proofs cover the story as values: the knots, the figures, the spots in the sky, and where he is. They stop before any pixel is drawn or anything is saved, and they don't rule out a panic. Tests take over from there, mostly by reading back the pictures that the page paints.
+The proofs cover the story: the knots, the figures, their spots in the sky, and where he is. They don't rule out a panic, and they leave these to the tests, for every rule below:
+
+- **What's drawn and what's saved.** The tests mostly read back the pictures that the page paints.
+- **The controls.** That a button or a touch of the pass reaches the right cord, and that Pause and Hurry work. Pause has a known bug, which is in REVIEWS.md.
+- **The clock.** The proofs count the story's own seconds, and not real ones. Those run slow on a device that draws under four frames a second.
 
 | Rule | Proved | Only tested |
 |-|-|-|
-| The knots are honest base-ten numbers. | A cord has as many hundreds, tens and ones as its count's digits, in that order. He feels those very knots, one at a time, on the cord that was touched: a touch moves him on by one, and so does each wait, until the cord ends. A finished reading comes to its count. | The drawing of the knots, which is read back for every count from 1 to 140, and from the close-ups of 42 bundles. The numerals, and that felt knots turn white. |
-| The clouds show that many things. | The layout gives one spot for each cloud that's asked for. All are in the sky, and no two touch, however they drift. He has looked up before he feels the first knot. Until they have taken shape, touching their cord or the pass never sets the count back. His picture of a place shares no piece with his picture of anything that's counted from it. | That one cloud is drawn for each thing counted so far, until they fade as he rests. That each finished figure is in one piece, and that looking up clears the ordinary clouds. |
-| He never pictures a shape that he hasn't seen. | Every piece of every figure, even an old man's guess that he tries or one that a cloud is changing from, is one of his keepsakes or is on the lists of what's around him. The figure that fades at a farewell is the old man's, and is judged by what he saw. | That everything on those lists comes into view during each kind of runner's life. That each cloud has the shape of its pieces' drawings, and that each shape has its own drawing, which is known by a detail that no other has. So a swap of any two fails. |
-| A real object corrects that part of his sky for good. | He pictures the real thing just when he has its keepsake, which changes no other figure. No hung cord turns it back into a guess. Travelers come and choose their gifts as is said below, and always leave them. Nothing else in the story adds a keepsake, and none is lost until his farewell at 55. | That the gift is drawn in his hands and on his wall. That keepsakes outlast a reload, a second tab, a tab that missed a save, and a simulated crash. |
-| He has never been farther than the next hut. | While he serves, his position is always between his two posts. His last run ends at the one by his own hut. | That he's drawn there, with a hut just beyond each post. |
-| He slows, until a younger runner brings different clouds. | After the same time on the road an older man is never ahead, and he's still running when a younger one arrives. Each errand ages him. He's replaced at 55 and at no other age, by a boy of 16 from another kind of home, whose every guess is made from a different set of things. | That the page keeps the story's clock going, that he's drawn older, and that the sky is redrawn. |
-| He remembers what he has felt to the end. | A touch or a wait adds a memory just when a count ends, and only of that cord's thing. The list to choose from has just those things and his keepsakes' things. Time takes none away while he serves, and a new runner has only his keepsake's. | That the page offers that list. That memories, his cord and the rafter outlast a reload, are shared by tabs, and go at Begin again. |
-| His own cord is an honest number too. | A step changes its count by that knot's worth, or by nothing if that would go above 140 or below 0. A choice keeps the count, and is of something that he remembers. The exchanges that are worked out for the news account for every knot that comes or goes. The count that's given to the sky is the cord's, and what's proved above of knots, spots and shapes holds for it and for a hung cord. | The words of the news. The drawing of his cord and its numeral, which is read back from 0 to 140. That its figures and their place are drawn within two seconds, and none for a bare cord. |
-| A cord that's out leaves the story where it was. | Taking one out, tying, choosing, feeling, waiting and putting it away leave the hour, the stage, his spot and the bundle's count as they were, and the gift goes by that count. No cord is out during a visit or a farewell. At any other time a hung one can be, and so can his own if he remembers something. | That a pause holds and a hurry ends. That another tab's knot doesn't move him. |
-| A hung cord says just what its runner left on it. | Nothing in the story changes the rafter but a farewell. That hangs his thing and his count as his, unless the cord is bare, and drops only the oldest of seven. The rest keep their order. A runner feels the very cord that was touched, one knot at a time. | That it's saved, and taken up from another tab. Its label, and its drawing, which is read back for every count. |
-| He tries the old man's guess first. | The guess is that runner's own from before any gift. It's tried just when it's unlike his own picture, he lacks the thing's keepsake, and he has seen every piece. The sky is given it in full by two seconds and until five, and his own picture in full by seven, with the cord's whole count throughout. The place, a bundle's cord and his own cord never get an old guess, and it shares no piece with his horizon. A touch changes nothing until his own picture has formed, and then starts the count over. Trying changes nothing on the rafter or the wall. | That so many figures are drawn in each shape, before the change and after it. Partway through it, only an eye has checked them. The captions and the news. That there's no new sound, and that a touch of the pass counts as one of the cord. |
+| The knots are honest base-ten numbers. | A cord's hundreds, tens and ones are its count's digits, in that order. He feels those very knots, on the cord that was touched. Each touch or short wait moves him on by one knot, and at the end they add up to the count. | The drawing of the knots, which is read back for every count from 1 to 140, and from the close views of 42 bundles. The numerals, and that felt knots turn white. |
+| The clouds show that many things. | Each cloud has its own spot in the sky, and no two touch, however they drift. He has looked up before he feels the first knot. Touching a cord never sets its count back before the clouds have taken shape. His picture of a place shares no piece with his picture of anything from there. | That one cloud is drawn for each thing counted so far, until they fade as he rests. That each finished figure is in one piece, and that looking up clears the ordinary clouds. |
+| He never pictures a shape that he hasn't seen. | Every piece of every figure is one of his keepsakes, or is on the list of what's around him. That includes an old guess that he tries, and a shape that a cloud is changing from. The one exception is the figure that fades at a farewell, which is made of what the old man saw. | That everything on a runner's list comes into view during his life. That each cloud has the shape of its pieces' drawings, and that no two drawings have been swapped. |
+| A real object corrects that part of his sky for good. | He pictures the real thing if he has its keepsake, and not otherwise, even for a hung cord. A keepsake changes no other figure. Travelers come and choose their gifts as is said below, and always leave them. Nothing else in the story adds a keepsake, and none is lost before his farewell. | That the gift is drawn in his hands and on his wall. That keepsakes outlast a reload, a second tab, a tab that missed a save, and a simulated crash. |
+| He has never been farther than the next hut. | While he serves, he's always between the two ends of his run. His last run finishes at his own hut. | That he's drawn there, with a hut just beyond each end. |
+| He slows, until a younger runner brings different clouds. | After the same time on the road an older man is never ahead, and he's still running when a younger one arrives. Each errand before his last ages him. The boy comes at 55, and only a farewell changes the runner. The new one is 16 and from another kind of home, and none of his guesses has the same set of pieces as the old man's. | That the farewell does follow the boy's coming. That he's drawn older, and that the sky is redrawn. |
+| He remembers what he has felt to the end. | He remembers a thing from the moment that he gets to the end of its cord, or has its keepsake, and in no other way. Those are the things that his own cord can count. He forgets nothing while he serves, and a new runner remembers only his keepsake. | That the page offers those things. That memories, his cord and the rafter outlast a reload, are shared by tabs, and go at Begin again. |
+| His own cord is an honest number too. | Tying or untying a knot changes the count by that knot's worth, unless it would go above 140 or below 0. Choosing another thing keeps the count. The exchanges, such as ten ones for a ten, account for every knot that comes or goes. The sky goes by the cord's count, and what's proved above of knots, spots and shapes holds for this cord and for a hung one. | The words of the news. The drawing of his cord and its numeral, which is read back from 0 to 140. That its figures and their place are drawn within two seconds, and none for a bare cord. |
+| A cord that's out leaves the story where it was. | Nothing that's done with his own cord or a hung one changes the hour, his place in the errand, the bundle's count or the traveler's gift. No cord is out during a visit or a farewell. At any other time a hung one can be, and so can his own if he remembers something. | That a pause holds and a hurry ends. That another tab's knot doesn't move him. |
+| A hung cord says just what its runner left on it. | Nothing in the story changes the rafter but a farewell. That hangs his cord as he left it, unless it's bare. An eighth displaces the oldest, and the rest keep their order. A runner feels the very cord that was touched, one knot at a time. | That the rafter is saved, and shared by tabs. Each cord's label, and its drawing, which is read back for every count. |
+| He tries the old man's guess first. | The guess is the old man's from before any gift. It's tried unless it's the same as his own picture, he has the thing's keepsake, or it has a piece that he hasn't seen. It has formed two seconds after the count's end and stays until five, and his own has formed by seven. The count stays the same throughout. Until his own has formed, a touch of the finished cord does nothing, and after that it starts the count over. Only a hung cord's figures get an old guess, and it shares no piece with his horizon. Trying changes nothing on the rafter or the wall. | That the right number of figures is drawn in each shape, before the change and after it. Partway through it, only an eye has checked them. The captions and the news, and that there's no new sound. |
 | The pass goes through dawns, rains and frosts, and the sea moves. | | The sky and the grass by hour and season, the stars, rain and frost each in its own season, and the sea's drift and swell. |
 
-There are eight colors because a picture's pixels are of a type that has eight cases, and it's tested that each is written for the canvas as its own color. It's also proved that Begin again happens only after a yes, and that only it and the story's own saving write the save. Which moments make a sound is tested, and so is that turning it off hushes the speaker. No test goes past the speaker to the notes themselves, and nobody has listened to them. It's tested that the trumpet, the fire, the pets and the gifts stand out whole in the close view, and that nobody stops on a thing along the road. The layout is only tested, in Chromium and in one font: what's in view on five sizes of phone, his cord's controls, the outlines and a try of the old guess at 360 by 640 and 844 by 390, and that nothing jumps in thirty windows. Nothing but an eye checks that a drawing is a good likeness.
+- **Eight colors.** A picture's pixels can't hold any other. It's tested that each reaches the canvas as its own color.
+- **Begin again.** It's proved to happen only after a yes, and that nothing writes the save but it and the story's own saving.
+- **Sound.** It's tested which moments make a sound, and that turning it off hushes the speaker. No test checks the notes themselves, and nobody has listened to them.
+- **Drawings.** It's tested that the trumpet, the fire, the pets and the gifts stand out whole in the close view, and that nobody stops on a thing along the road. Only an eye checks that a drawing is a good likeness.
+- **Layout.** It's only tested, in Chromium and in one font. The tests check what's in view on five sizes of phone, and that nothing jumps in thirty windows. At 360 by 640 and 844 by 390 they also check his cord's controls, the cords' outlines and a try of the old guess.
 
 ## His own cord, and the rafter
 
