@@ -1,5 +1,5 @@
 import test_tabs { BoundingBox, BrowserTab, becomes_true, css, wait }
-import ./helpers { herd_size, is_inside, is_wool_at, tab_with }
+import ./helpers { count_shown, herd_size, hurry_until, is_inside, is_wool_at, tab_with }
 
 with test_tabs
 
@@ -155,4 +155,53 @@ test "on a phone, no touched cord's outline crosses a name" {
     // A name rises by four pixels when it beckons.
     expect names.all(name => name.y - 4.0 > outline.y + outline.height)
   }
+}
+
+// A place in the window.
+data Point { x: F64, y: F64 }
+
+// A finger lands on whatever is uppermost at that place.
+fn tap_at(tab: BrowserTab, point: Point) {
+  page = tab.bounding_box(css("main"))
+  tab.finger_down(css("main"), point.x - page.x, point.y - page.y)
+  tab.finger_up()
+}
+
+fn first_and_last_letters(tab: BrowserTab, name: Str) -> List<Point> {
+  box = tab.bounding_box(css(".cords span", text: name))
+  [box.x + 3.0, box.x + box.width - 3.0].map(x => Point { x, y: box.y + box.height / 2.0 })
+}
+
+test "a tap on either end of a name feels that name's cord" {
+  set_time_limit(120s)
+  (width, height) = each((360, 640), (844, 390), (820, 1180))
+  end = each(0, 1)
+  tab = tab_on(2, width, height)
+  wait(4s)
+  tab.click("Pause")
+  cords: List<(Text, Text)> = [
+    ("cotton plants", "1 cotton plant"),
+    ("pineapples", "32 pineapples"),
+    ("chilies", "122 chilies"),
+  ]
+
+  for (name, count) in cords {
+    tap_at(tab, first_and_last_letters(tab, name)[end])
+    wait(6s)
+    expect count_shown(tab) == count
+  }
+}
+
+test "a tap on the end of the royal litters brings the toy litter" {
+  set_time_limit(120s)
+  tab = tab_on(11, 360, 640)
+  wait(4s)
+  tap_at(tab, first_and_last_letters(tab, "royal litters")[1])
+  wait(4s)
+  expect count_shown(tab) == "3 royal litters"
+  hurry_until(tab, "for once isn't running")
+  wait(8s)
+  expect tab.has_text(css(".news"), "leaves him a toy litter")
+  tab.reload()
+  expect tab.texts(css(".wall li")) == ["a toy litter"]
 }
