@@ -205,3 +205,52 @@ test "a tap on the end of the royal litters brings the toy litter" {
   tab.reload()
   expect tab.texts(css(".wall li")) == ["a toy litter"]
 }
+
+// `point_at` fails the test if anything else would get a touch at that point.
+fn expect_nothing_over(tab: BrowserTab, target: Str) {
+  box = tab.bounding_box(target)
+  for x in [1.0, box.width - 1.0] {
+    for y in [1.0, box.height - 1.0] { tab.point_at(target, x, y) }
+  }
+}
+
+// Between them these have every layout, and names on one line and on two.
+const phones_to_desks = [
+  (320, 568), (360, 640), (720, 1280), (568, 320), (844, 390), (721, 800), (820, 1180), (1160, 800),
+  (1920, 1080),
+]
+
+test "in any window, a touch anywhere on a bundle's cord or on its name reaches that cord" {
+  set_time_limit(6m)
+  tab = tab_on(each(0..4), 360, 640)
+  wait(4s)
+  tab.click("Pause")
+
+  // The names keep still once a cord has been touched.
+  tab.click(css("#pass"))
+  wait(20s)
+  for (width, height) in phones_to_desks {
+    tab.resize(width, height)
+    for cord in 1..=3 {
+      expect_nothing_over(tab, css(".cords button:nth-child({cord}) span"))
+      expect_nothing_over(tab, css(".cords button:nth-child({cord}) .outline"))
+    }
+  }
+}
+
+test "in any window, a hung cord's name is within its own button, and is clear when it's in hand" {
+  set_time_limit(120s)
+  rafter = ["cotton", "pineapple", "litter"].map(
+    good => "\{\"generation\":0,\"cord\":\{\"good\":\"{good}\",\"count\":5}}"
+  )
+
+  tab = tab_with("\{\"errand\":14,\"rafter\":[{rafter.join(",")}]}")
+  tab.click("Feel Waman's cord of cotton plants")
+  for (width, height) in phones_to_desks {
+    tab.resize(width, height)
+    cords = tab.bounding_boxes(css(".rafter button"))
+    expect cords.all(cord => cords.filter(other => other.overlaps(cord)) == [cord])
+    expect not tab.overflows_horizontally(css(".rafter button"))
+    expect_nothing_over(tab, css("#lone-cord span"))
+  }
+}
