@@ -50,8 +50,10 @@ h1 { color: var(--maize); font-size: 1.5rem; font-weight: 400 }
   user-select: none;
 }
 #lone-cord { grid-column: 2 }
-.cords span { grid-row: 2; align-self: center }
 .cords button:has(span) { cursor: pointer }
+
+/* A name can be wider than its button, so it lies above the others to get its own touches. */
+.cords span { position: relative; z-index: 1; grid-row: 2; align-self: center }
 
 /* An outline ends with its cord, since a name can be wider than the button. */
 .outline { position: absolute; inset: 0 0 17% }
@@ -61,7 +63,7 @@ h1 { color: var(--maize); font-size: 1.5rem; font-weight: 400 }
 
 /* In a small close-up a name can be wider than its cord's button, so the middle one goes lower. */
 @container (max-width: 240px) {
-  .cords span { position: relative; align-self: start; font-size: clamp(12px, 7.9cqw, 14px); white-space: nowrap }
+  .cords span { align-self: start; font-size: clamp(12px, 7.9cqw, 14px); white-space: nowrap }
   .cords button:nth-child(2) span { top: 1.1em }
 }
 

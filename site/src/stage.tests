@@ -231,6 +231,7 @@ test "in any window, a touch anywhere on a bundle's cord or on its name reaches 
   wait(20s)
   for (width, height) in phones_to_desks {
     tab.resize(width, height)
+    expect tab.bounding_boxes(css(".cords button")).all(cord => cord.width >= 40.0)
     for cord in 1..=3 {
       expect_nothing_over(tab, css(".cords button:nth-child({cord}) span"))
       expect_nothing_over(tab, css(".cords button:nth-child({cord}) .outline"))
