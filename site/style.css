@@ -53,7 +53,11 @@ h1 { color: var(--maize); font-size: 1.5rem; font-weight: 400 }
 .cords button:has(span) { cursor: pointer }
 
 /* A name can be wider than its button, so it lies above the others to get its own touches. */
-.cords span { position: relative; z-index: 1; grid-row: 2; align-self: center }
+.cords span { position: relative; z-index: 1; grid-row: 2; align-self: center; overflow: clip; overflow-clip-margin: 2px }
+
+/* Chromium moves a finger's tap to whatever it covers best, which at a name's end may be the next name.
+   A wider box wins that contest, and being clipped it takes no touches of its own. */
+.cords span::before { content: ""; position: absolute; inset: 0 -24px }
 
 /* An outline ends with its cord, since a name can be wider than the button. */
 .outline { position: absolute; inset: 0 0 17% }

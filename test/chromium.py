@@ -33,9 +33,11 @@ class Tab:
         # Chromium takes commands on descriptor 3, and answers on 4.
         self.profile = tempfile.TemporaryDirectory(ignore_cleanup_errors=True)
         program = os.environ.get("CHROME_PATH") or shutil.which("chromium")
+        flags = ["--headless", "--remote-debugging-pipe", f"--user-data-dir={self.profile.name}"]
+        if os.environ.get("STET_NO_BROWSER_SANDBOX") == "1":
+            flags.append("--no-sandbox")
         self.browser = subprocess.Popen(
-            ["sh", "-c", 'exec "$@" 3<&0 4>&1 >/dev/null 2>&1', "sh", program, "--headless",
-             "--no-sandbox", "--remote-debugging-pipe", f"--user-data-dir={self.profile.name}"],
+            ["sh", "-c", 'exec "$@" 3<&0 4>&1 >/dev/null 2>&1', "sh", program, *flags],
             stdin=subprocess.PIPE, stdout=subprocess.PIPE, bufsize=0)
         self.calls, self.unread, self.session = 0, b"", None
         target = self.call("Target.createTarget", url="about:blank")["targetId"]
@@ -80,8 +82,8 @@ class Tab:
         """Opens the page from this save. With less motion it's paused, and he has the bundle."""
         self.call("Emulation.setEmulatedMedia",
                   features=[{"name": "prefers-reduced-motion", "value": "reduce"}])
-        self.call("Page.navigate", url=f"{self.origin}/licenses.txt")
-        self.wait_for("location.pathname == '/licenses.txt'")
+        self.call("Page.navigate", url=f"{self.origin}/no-page")
+        self.wait_for("location.pathname == '/no-page'")
         self.call("Storage.clearDataForOrigin", origin=self.origin, storageTypes="all")
         self.evaluate(f"localStorage.setItem('life', {json.dumps(json.dumps(life))})")
         self.call("Page.navigate", url=self.origin)
