@@ -126,6 +126,27 @@ test "while the pass is paused he keeps the bundle, and its cords can still be c
   expect tab.texts(css(".dateline")) == ["Waman, aged 16. Day at sowing time."]
 }
 
+test "paused at the far hut, he keeps the bundle after his count, until Pause is let go" {
+  set_time_limit(120s)
+  tab = blank_tab()
+  tab.visit("/")
+  expect becomes_true(5s, () => tab.has_text(css(".news"), "He runs with a bundle"))
+  wait(27s)
+  tab.click("Feel the cord of crabs")
+  wait(3s)
+  expect tab.texts(css("#count h2"))[0].ends_with("…")
+  tab.click("Pause")
+  wait(20s)
+  expect tab.texts(css("#count h2")) == ["126 crabs"]
+  expect tab.texts(css(".cords span")) == ["fish", "rafts", "crabs"]
+  tab.click("Feel the cord of rafts")
+  wait(4s)
+  expect tab.texts(css("#count h2")) == ["3 rafts"]
+  tab.click("Pause")
+  wait(1s)
+  expect tab.has_text(css(".news"), "The bundle goes on without him.")
+}
+
 test "someone who asks for less motion gets a still pass, with a bundle to feel" {
   tab = blank_tab()
   tab.set_reduced_motion(true)
