@@ -4,22 +4,13 @@ import ./audio
 import ./rules/bundle { Good }
 import ./rules/cues { cue_between }
 import ./rules/life { Life }
+import ./rules/pacing { FrameMs, Pace, longest_frame_ms, play_frame }
 import ./rules/rafter { HungCord }
 import ./rules/story { Story }
 import ./rules/tying { Step }
 
 // Thirty pictures a second are plenty for pixels, and spare a battery.
 const shortest_frame_ms = 28
-
-// A hidden tab gets no frames, and the story waits for it rather than leaping ahead.
-const longest_frame_ms = 250
-
-// His thumb still moves while the pass is paused, so that a cord can be counted at leisure.
-pub table Pace | pass_speed: Int | thumb_speed: Int {
-  paused       | 0               | 1
-  steady       | 1               | 1
-  hurried      | 8               | 8
-}
 
 // Earlier versions of the page saved here. It stands in until this one has saved something.
 live older_save = storage.slot("life", Life {})
@@ -75,12 +66,9 @@ pub fn begin_again() {
   start(Life {})
 }
 
-fn play(ms: Int) {
-  (earlier_stage, pass_ms, thumb_ms) = (@story.stage, ms * @pace.pass_speed, ms * @pace.thumb_speed)
-  change_story((edit it) => {
-    it.advance(pass_ms)
-    it.daydream(thumb_ms)
-  })
+fn play(ms: FrameMs) {
+  (earlier_stage, chosen_pace) = (@story.stage, @pace)
+  change_story((edit it) => play_frame(edit it, chosen_pace, ms))
 
   has_visitor = @story.stage is :traveler_coming(_) | :heir_coming
   if @pace == :hurried and has_visitor and @story.stage != earlier_stage { @pace = :steady }
