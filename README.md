@@ -9,7 +9,7 @@ An Inca relay runner spends his years on one mountain pass, and pictures in the 
 
 **Touch a cord** as he runs, or touch the pass itself. His thumb goes down the knots, a cloud gathers for each thing counted, and then the clouds become his guess at it. Touch again to hurry his thumb. Once the clouds have taken shape, the same cord starts over, and the pass goes on to the next one. Left alone, he counts one cord himself.
 
-**Pause** stops the pass, but not the counting. **Hurry to the next visitor** runs on to the next traveler, or to the boy who takes his place. A life lasts about a quarter of an hour without it. **Sound** is off until you ask for it. The browser keeps his age, his keepsakes, what he remembers, his cord and the rafter until you **Begin again**.
+**Pause** stops the pass, but not the counting, and he keeps the bundle even at the far hut. **Hurry to the next visitor** runs on to the next traveler, or to the boy who takes his place. A life lasts about a quarter of an hour without it. **Sound** is off until you ask for it. The browser keeps his age, his keepsakes, what he remembers, his cord and the rafter until you **Begin again**.
 
 **Tie a cord** stops the pass and takes out a cord of his own. Choose what it counts, tie and untie its knots, and the sky follows. At his farewell it's hung **on the rafter**, where a touch has a later runner feel it, try the old man's guess, and then picture it in his own way. **Put it away** goes back to the story.
 
@@ -25,7 +25,7 @@ Trying the old man's guess clashes with two rules in SPEC.md. On just those cord
 The proofs cover the story: the knots, the figures, their spots in the sky, and where he is. They don't rule out a panic, and they leave these to the tests, for every rule below:
 
 - **What's drawn and what's saved.** The tests mostly read back the pictures that the page paints.
-- **The controls.** That a button or a touch of the pass reaches the right cord, and that Pause and Hurry work. Pause has a known bug, which is in REVIEWS.md.
+- **The controls.** That a button or a touch of the pass reaches the right cord, and that Pause and Hurry set the pace.
 - **The clock.** The proofs count the story's own seconds, and not real ones. Those run slow on a device that draws under four frames a second.
 
 | Rule | Proved | Only tested |
@@ -40,6 +40,7 @@ The proofs cover the story: the knots, the figures, their spots in the sky, and 
 | His own cord is an honest number too. | Tying or untying a knot changes the count by that knot's worth, unless it would go above 140 or below 0. Choosing another thing keeps the count. The exchanges, such as ten ones for a ten, account for every knot that comes or goes. The sky goes by the cord's count, and what's proved above of knots, spots and shapes holds for this cord and for a hung one. | The words of the news. The drawing of his cord and its numeral, which is read back from 0 to 140. That its figures and their place are drawn within two seconds, and none for a bare cord. |
 | A cord that's out leaves the story where it was. | Nothing that's done with his own cord or a hung one changes the hour, his place in the errand, the bundle's count or the traveler's gift. No cord is out during a visit or a farewell. At any other time a hung one can be, and so can his own if he remembers something. | That a pause holds and a hurry ends. That another tab's knot doesn't move him. |
 | A hung cord says just what its runner left on it. | Nothing in the story changes the rafter but a farewell. That hangs his cord as he left it, unless it's bare. An eighth displaces the oldest, and the rest keep their order. A runner feels the very cord that was touched, one knot at a time. | That the rafter is saved, and shared by tabs. Each cord's label, and its drawing, which is read back for every count. |
+| While Pause is down, the story never moves on. | A paused frame changes neither the hour, his place in the errand, his bundle nor his wall, and he goes on counting. Once it's let go, he hands over at the next frame if he has arrived and finished his count. | That all three cords can be felt at the far hut. |
 | He tries the old man's guess first. | The guess is the old man's from before any gift. It's tried unless it's the same as his own picture, he has the thing's keepsake, or it has a piece that he hasn't seen. It has formed two seconds after the count's end and stays until five, and his own has formed by seven. The count stays the same throughout. Until his own has formed, a touch of the finished cord does nothing, and after that it starts the count over. Only a hung cord's figures get an old guess, and it shares no piece with his horizon. Trying changes nothing on the rafter or the wall. | That the right number of figures is drawn in each shape, before the change and after it. Partway through it, only an eye has checked them. The captions and the news, and that there's no new sound. |
 | The pass goes through dawns, rains and frosts, and the sea moves. | | The sky and the grass by hour and season, the stars, rain and frost each in its own season, and the sea's drift and swell. |
 

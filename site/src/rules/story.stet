@@ -409,8 +409,8 @@ spec fn stands_still(earlier: Story, later: Story) -> Bool {
 }
 
 pub fn Story.advance(edit self, ms: Tick) {
-  // A cord that's out stops the pass.
-  spec is_stopped = old @interlude is not none
+  // A cord that's out stops the pass, and so does a pause, in which no time goes by.
+  spec is_stopped = old @interlude is not none or ms == 0
   claim if is_stopped { identical(self, old self) } else { @clock_ms == old @clock_ms + ms }
   claim is_stopped or @stage_ms == if @stage == old @stage { old @stage_ms + ms } else { 0 }
   claim old @life.errand <= @life.errand <= old @life.errand + 1
@@ -464,7 +464,7 @@ pub fn Story.advance(edit self, ms: Tick) {
   // Who comes once the bundle has gone on.
   claim if old @stage == :handing_over and @stage != old @stage { @stage == visit_due(old self) }
 
-  // No stage is cut short, and only a count or a cord that's out keeps the story waiting.
+  // No stage is cut short, and only a count, a pause or a cord that's out keeps the story waiting.
   claim if old @ms_left() > ms { @stage == old @stage }
   claim if old @ms_left() <= ms and not @is_counting() and not is_stopped { @stage != old @stage }
 
@@ -478,7 +478,7 @@ pub fn Story.advance(edit self, ms: Tick) {
     (old @life.keepsakes).has(subject) or old @stage == :traveler_coming(subject)
   }
 
-  if @interlude is not none { return }
+  if @interlude is not none or ms == 0 { return }
   @clock_ms += ms
   @stage_ms += ms
   if @reading is none and @stage_ms >= patience_ms { @touch(@bundle.cords[0].good) }
