@@ -339,12 +339,6 @@ test "beginning again has to be confirmed, and outlasts a reload" {
   expect tab.has_text(css(".dateline"), "Waman, aged 16.")
 }
 
-test "a save that can't be read starts the story from the beginning" {
-  set_time_limit(120s)
-  tab = tab_with_saved(each("knots", `{"errand": -3}`, `{"errand": 2, "keepsakes": ["horse"]}`))
-  expect tab.has_text(css(".dateline"), "Waman, aged 16.")
-}
-
 test "the first errand is saved, even over a save that can't be read" {
   set_time_limit(120s)
   tab = tab_with_saved(each(none, some("knots")))

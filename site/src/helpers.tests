@@ -50,6 +50,18 @@ pub fn knots_shown(tab: BrowserTab) -> List<Int> {
   })
 }
 
+// Reads each hung cord from its pixels, along a line that's beside the cord but crosses its knots.
+pub fn hung_counts(tab: BrowserTab) -> List<Int> {
+  List.filled_by(tab.count(css(".rafter li")), index => {
+    drawing = css(".rafter li:nth-child({index + 1}) canvas")
+    zoom = tab.bounding_box(drawing).width / 63.0
+    [(100, 46, 10, 1), (10, 70, 10, 9), (1, 170, 5, 9)].sum(((worth, top, spacing, room)) => {
+      heights = List.filled_by(room, knot => F64(top + spacing * knot) + 0.5)
+      worth * heights.count(y => tab.color_at(drawing, 33.5 * zoom, y * zoom).r > 0x50)
+    })
+  })
+}
+
 // The road goes by as he runs, and changes color with the hour.
 pub fn road(tab: BrowserTab) -> List<TestColor> {
   List.filled_by(

@@ -1,24 +1,12 @@
 import test_tabs { BrowserTab, becomes_true, css, wait }
 import ./helpers {
-  click_times, count_shown, herd_size, hurry, hurry_until, is_available, is_inside, knots_shown,
+  click_times, count_shown, herd_size, hung_counts, hurry, hurry_until, is_available, is_inside, knots_shown,
   offered, road, tab_with,
 }
 
 with test_tabs
 
 const feel_fish = "Feel Waman's cord of fish"
-
-// Reads each hung cord from its pixels, along a line that's beside the cord but crosses its knots.
-fn hung_counts(tab: BrowserTab) -> List<Int> {
-  List.filled_by(tab.count(css(".rafter li")), index => {
-    drawing = css(".rafter li:nth-child({index + 1}) canvas")
-    zoom = tab.bounding_box(drawing).width / 63.0
-    [(100, 46, 10, 1), (10, 70, 10, 9), (1, 170, 5, 9)].sum(((worth, top, spacing, room)) => {
-      heights = List.filled_by(room, knot => F64(top + spacing * knot) + 0.5)
-      worth * heights.count(y => tab.color_at(drawing, 33.5 * zoom, y * zoom).r > 0x50)
-    })
-  })
-}
 
 test "Waman leaves 102 fish on the rafter, where they outlast Kusi's knots and a reload" {
   set_time_limit(120s)

@@ -1,0 +1,74 @@
+import test_tabs { BrowserTab, becomes_true, css, open_blank_tab, wait }
+import ./helpers { count_shown, hung_counts, is_inside, offered, tab_with }
+
+with test_tabs
+
+const left_out = "Part of the save couldn't be read, and was left out. The rest was kept."
+const started_over = "The save couldn't be read, so the story starts from the beginning."
+
+const with_horses = `{"errand":28,"keepsakes":[{"good":"fish"}],"rafter":[{"generation":0,"cord":{"good":"fish","count":23}},{"generation":1,"cord":{"good":"horse","count":5}}]}`
+
+fn notices(tab: BrowserTab) -> List<Text> {
+  tab.texts(css(".toast")).map(notice => notice.replace("Dismiss", "").trim())
+}
+
+fn runner(tab: BrowserTab) -> Text { tab.texts(css(".dateline"))[0].cut('.').0 }
+fn wall(tab: BrowserTab) -> List<Text> { tab.texts(css(".wall li")) }
+
+fn expect_all_but_the_horses(tab: BrowserTab) {
+  expect runner(tab) == "Mayta, aged 16" and wall(tab) == ["a dried fish"]
+  expect tab.texts(css(".rafter li")) == ["Waman's fish"] and hung_counts(tab) == [23]
+}
+
+test "a cord of horses is left out with a notice, and saving goes on from the rest" {
+  set_time_limit(120s)
+  (width, height) = each((360, 640), (844, 390), (1280, 800))
+  tab = tab_with(with_horses, width: width, height: height)
+  expect_all_but_the_horses(tab)
+  expect notices(tab) == [left_out] and is_inside(tab.bounding_box(css(".toast")), width, height)
+  wait(4s)
+  tab.click("Dismiss")
+  expect notices(tab) == []
+  parts = tab.bounding_boxes(css("#pass, .news, .cords button, .cords span"))
+  expect parts.size == 8 and parts.all(part => is_inside(part, width, height))
+
+  tab.click("Feel the cord of fish")
+  wait(3s)
+  expect count_shown(tab) == "2 fish" and notices(tab) == []
+  tab.reload()
+  expect_all_but_the_horses(tab)
+  expect notices(tab) == []
+}
+
+test "a bad keepsake, memory, cord of his own and hung cord are each left out" {
+  set_time_limit(120s)
+  tab = tab_with(
+    `{"errand":14,"keepsakes":["horse",{"good":"macaw"}],"felt":["horse","crab"],"tied":{"good":"crab","count":141},"rafter":[{"generation":0,"cord":{"good":"fish","count":0}}]}`
+  )
+
+  expect runner(tab) == "Kusi, aged 16" and wall(tab) == ["an elderly macaw"]
+  expect hung_counts(tab) == [] and notices(tab) == [left_out]
+  tab.click("Tie a cord")
+  expect tab.has_text(css(".news"), "own cord is bare") and offered(tab) == ["crabs", "macaws"]
+}
+
+test "a save whose only keepsake is bad keeps its errand, and the notice outlasts the next save" {
+  set_time_limit(120s)
+  tab = tab_with(`{"errand":2,"keepsakes":["horse"]}`)
+  expect runner(tab) == "Waman, aged 22" and wall(tab) == [] and notices(tab) == [left_out]
+  wait(20s)
+  expect tab.stored(:unsent, "life") == `{"errand":2,"keepsakes":[],"felt":["cotton"],"rafter":[]}`
+  expect notices(tab) == [left_out]
+}
+
+test "a save that can't be read starts the story from the beginning, and the page says so" {
+  set_time_limit(120s)
+  tab = tab_with(each("knots", `{"errand":-3}`))
+  expect runner(tab) == "Waman, aged 16" and notices(tab) == [started_over]
+}
+
+test "a first visit has no notice, and nor has a sound save" {
+  set_time_limit(120s)
+  tab = tab_with(each(none, some(`{"errand":3,"keepsakes":[{"good":"fish"}]}`)))
+  expect notices(tab) == []
+}
