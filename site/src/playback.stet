@@ -6,6 +6,7 @@ import ./rules/cues { cue_between }
 import ./rules/life { Life }
 import ./rules/pacing { FrameMs, Pace, longest_frame_ms, play_frame }
 import ./rules/rafter { HungCord }
+import ./rules/save { life_in }
 import ./rules/story { Story }
 import ./rules/tying { Step }
 
@@ -13,12 +14,17 @@ import ./rules/tying { Step }
 const shortest_frame_ms = 28
 
 // Earlier versions of the page saved here. It stands in until this one has saved something.
-live older_save = storage.slot("life", Life {})
+live older_save = storage.slot("life", Life {}, from_text: life_in)
 
 // Only the :unsent area outlasts a crash. Tabs follow each other, so that one which is behind can't
 // save over a gift.
-live saved =
-  storage.slot("life", @older_save.value, area: :unsent, on.outside_change: follow_save())
+live saved = storage.slot(
+  "life",
+  @older_save.value,
+  from_text: life_in,
+  area: :unsent,
+  on.outside_change: follow_save(),
+)
 
 pub var story = Story(@saved.value)
 

@@ -1,5 +1,5 @@
-import test_tabs { BrowserTab, becomes_true, css, open_blank_tab, wait }
-import ./helpers { count_shown, hung_counts, is_inside, offered, tab_with }
+import test_tabs { BrowserTab, TabStorageArea, becomes_true, css, wait }
+import ./helpers { count_shown, hung_counts, hurry_until, is_inside, offered, tab_with }
 
 with test_tabs
 
@@ -71,4 +71,63 @@ test "a first visit has no notice, and nor has a sound save" {
   set_time_limit(120s)
   tab = tab_with(each(none, some(`{"errand":3,"keepsakes":[{"good":"fish"}]}`)))
   expect notices(tab) == []
+}
+
+const went_on = "The save couldn't be read, so the story goes on from where this tab was."
+
+// A tab that's frozen doesn't hear of another's save.
+type Way = at_opening | from_an_earlier_version | heard | unheard
+
+test "however a damaged save reaches a tab, it's told of just once, and before it's saved over" {
+  set_time_limit(4m)
+  (way, is_readable) = (each(Way.all), each(true, false))
+  damaged = if is_readable { `{"errand":2,"felt":["horse"]}` } else { "knots" }
+  area = if way == :from_an_earlier_version { TabStorageArea.local } else { TabStorageArea.unsent }
+  tab = tab_with(if area == :local { none } else { some(`{"errand":2}`) })
+  tab.store(area, "life", damaged, is_heard: way == :heard)
+  if way is :at_opening | :from_an_earlier_version { tab.reload() }
+
+  (notice, age) = match (is_readable, way) {
+    (true, _) => (left_out, 22)
+    (false, :heard | :unheard) => (went_on, 22)
+    (false, _) => (started_over, 16)
+  }
+
+  expect becomes_true(30s, () => notices(tab) != [] or tab.stored(area, "life") != damaged)
+  expect notices(tab) == [notice] and runner(tab) == "Waman, aged {age}"
+  tab.click("Dismiss")
+  hurry_until(tab, "He gets his breath back")
+  expect notices(tab) == []
+  tab.reload()
+  expect notices(tab) == [] and runner(tab) == "Waman, aged {age + 3}"
+}
+
+test "an earlier version's save doesn't stand in for one that can't be read" {
+  set_time_limit(120s)
+  tab = tab_with("knots")
+  tab.store(:local, "life", `{"errand":5}`, is_heard: false)
+  tab.reload()
+  expect runner(tab) == "Waman, aged 16" and notices(tab) == [started_over]
+}
+
+test "two tabs that open a damaged save are both told, and share what was kept" {
+  set_time_limit(120s)
+  (first, second) = (tab_with(with_horses), tab_with(with_horses))
+  for tab in [first, second] { tab.click("Tie a cord") }
+  for tab in [first, second, first] { tab.click("Tie a one") }
+  wait(1s)
+  for tab in [first, second] {
+    expect_all_but_the_horses(tab)
+    expect count_shown(tab) == "3 fish" and notices(tab) == [left_out]
+  }
+}
+
+test "damaged saves that keep coming don't pile up notices" {
+  set_time_limit(120s)
+  tab = tab_with(with_horses)
+  for count in 6..9 {
+    tab.store(:unsent, "life", with_horses.replace("5", "{count}"))
+  }
+
+  expect notices(tab) == [left_out]
 }

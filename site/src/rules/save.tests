@@ -1,0 +1,105 @@
+import json { Json }
+import ./bundle { Cord, Good, Subject }
+import ./rafter { HungCord }
+import ./tying { OwnCord }
+
+// None of these is a keepsake, a memory, a cord of his own, a hung cord or a list.
+table Junk       | text: Str {
+  word           | `"horse"`
+  number         | `7`
+  empty          | `{}`
+  unknown_thing  | `{"good":"horse"}`
+  two_things     | `{"good":"fish","good":"crab"}`
+  too_many       | `{"good":"crab","count":141}`
+  hung_horses    | `{"generation":1,"cord":{"good":"horse","count":5}}`
+  hung_bare      | `{"generation":0,"cord":{"good":"fish","count":0}}`
+  hung_by_nobody | `{"generation":-1,"cord":{"good":"fish","count":5}}`
+}
+
+type Entry<T> = sound(T) | junk(Junk)
+type Listed<T> = missing | no_list(Junk) | entries(List<Entry<T>>)
+
+fn written<T: Json>(entry: Entry<T>) -> Text {
+  match entry {
+    :sound(value) => json.encode(value)
+    :junk(junk) => junk.text
+  }
+}
+
+fn member<T: Json>(name: Str, listed: Listed<T>) -> Text {
+  match listed {
+    :missing => ""
+    :no_list(junk) => ",\"{name}\":{junk.text}"
+    :entries(entries) => ",\"{name}\":[{entries.map(entry => written(entry)).join(",")}]"
+  }
+}
+
+fn sound_ones<T: Copy>(listed: Listed<T>) -> List<T> {
+  :entries(entries) = listed else return []
+  entries.filter_map(entry => if entry is :sound(value) { some(value) } else { none })
+}
+
+fn has_junk<T>(listed: Listed<T>) -> Bool {
+  listed is :no_list(_) or (listed is :entries(entries) and entries.any(entry => entry is :junk(_)))
+}
+
+test "whatever is wrong with a save's entries, the rest are kept in order, and it's known" (
+  errand: u16,
+  keepsakes: Listed<Subject>,
+  felt: Listed<Good>,
+  tied: Entry<OwnCord>?,
+  rafter: Listed<HungCord>,
+) {
+  lists = member("keepsakes", keepsakes) + member("felt", felt) + member("rafter", rafter)
+  own = if tied is some(entry) { ",\"tied\":{written(entry)}" } else { "" }
+  hung = sound_ones(rafter)
+  life = Life {
+    errand,
+    keepsakes: sound_ones(keepsakes),
+    felt: sound_ones(felt),
+    tied: if tied is some(:sound(cord)) { some(cord) } else { none },
+    rafter: hung[max(hung.size - 7, 0)..],
+  }
+
+  is_damaged = has_junk(keepsakes) or has_junk(felt) or has_junk(rafter) or tied is some(:junk(_))
+  expect read_save("\{\"errand\":{errand}{lists}{own}}")
+    == Save { life, is_whole: not is_damaged and hung.size <= 7 }
+
+  // What was kept is a sound save.
+  expect read_save(json.encode(life)) == Save { life, is_whole: true }
+}
+
+test "of more than seven good hung cords, the last seven are kept" {
+  cords = List.filled_by(9, runner => HungCord {
+    generation: runner,
+    cord: Cord { good: :cup, count: 5 },
+  })
+
+  entries = cords.flat_map(hung => [Entry.sound(hung), :junk(:hung_horses)])
+  for rafter in [json.encode(cords), "[{entries.map(entry => written(entry)).join(",")}]"] {
+    expect read_save("\{\"errand\":140,\"rafter\":{rafter}}")
+      == Save { life: Life { errand: 140, rafter: cords[2..] }, is_whole: false }
+  }
+}
+
+test "a name that's unknown or repeated, or an entry of any depth, is a loss of just that part" {
+  deep = "[".repeat(5000) + "]".repeat(5000)
+  rest = each(`"raftr":[]`, `"errand":3`, `"felt":[null]`, "\"rafter\":[{deep}]")
+  expect read_save("\{\"errand\":3,\"keepsakes\":[\{\"place\":\"sea\"}],{rest}}")
+    == Save { life: Life { errand: 3, keepsakes: [:place(:sea)] }, is_whole: false }
+}
+
+test "a part that's missing or null has nothing to lose" {
+  text = each(`{}`, `{"errand":0,"keepsakes":[]}`, `{"keepsakes":null,"tied":null}`)
+  expect read_save(text) == Save { life: Life {}, is_whole: true }
+}
+
+test "nothing is kept of a save that isn't one, or whose errand can't be read" {
+  for text in ["", "knots", "null", "28", "[]", `{"errand":28,"keepsakes":[`] {
+    expect read_save(text) is none
+  }
+
+  for errand in ["-3", "2.5", "null", `"two"`, "[2]", "99999999999999999999"] {
+    expect read_save("\{\"errand\":{errand},\"felt\":[\"fish\"]}") is none
+  }
+}
