@@ -65,6 +65,14 @@ The proofs cover the story: the knots, the figures, their spots in the sky, and 
 - While a cord is out the story stands still, even partway through a count, and Pause and Hurry are unavailable. Afterward a pause still holds, and a hurry is over. Neither kind of cord has a say in a traveler's gift.
 - At 360 by 640 and 844 by 390, the pass, the news, his cord and its controls are in view together. Each control is at least 40 pixels each way, and none moves as he ties.
 
+## Opening a save
+
+- If its errand can be read, that's kept, with every keepsake, memory and hung cord that can be read, in order. Only the others are left out, such as an unknown thing or an impossible count. Of more than seven good hung cords, the last seven are kept.
+- A list that isn't a list is empty, and an unreadable cord of his own is bare. A field with an unknown name is left out too.
+- If the errand or the whole save can't be read, the story starts from the beginning. A tab that's already open goes on from where it was instead, and saves over it.
+- A notice over the sky says which of those happened, until it's dismissed. It comes again at a reload, until the story has saved what was kept. A tab that's open is told too, at the latest when it next saves.
+- A first visit gets no notice, and nor does a sound save. A missing field is no loss, so an older save keeps its errand and keepsakes, with a bare cord and an empty rafter.
+
 ## Where the brief was silent
 
 - Counts run from 1 to 140, which is what the sky can show one by one. While he's counting, it has as many plain clouds as he has felt so far.
@@ -79,12 +87,10 @@ The proofs cover the story: the knots, the figures, their spots in the sky, and 
 - A reload or a crash goes back to the trumpet of the errand that he was on. If the device asks for less motion, the page opens paused.
 - Tabs share one life. When one saves, the others take it up, and one that missed the save does so when it next has something to save. When two tabs race, one gift is kept, and both tabs show it.
 - Another tab's knot, choice or memory leaves this tab's runner where he is. The end of an errand there sends him to the next trumpet, but a cord that's out stays out, unless the runner has changed or begun again.
-- An older save keeps its errand and keepsakes, with a bare cord and an empty rafter.
-- A save that can't be read starts the story from the beginning.
 - The way of knotting numbers is real. The messages, the people and the guesses are invented.
 
 ## The code
 
 site/src/rules/ has the rules and their claims, with no vars or views. site/src/art/ turns a story into pictures, without a browser. The files beside those folders are the page, whose state is in playback.stet.
 
-It uses Stet's look, restyled, and its dialog. It leaves out toasts, since the news has to stay under the picture for as long as it's true, and data_table, since the keepsakes are a few pictures and not a table. It leaves out combobox, since there are at most twelve things to choose from, and typing would bring a phone's keyboard up over the cord. It has no shortcuts or tooltips, since every other control is a labeled button.
+It uses Stet's look, restyled, its dialog, and toasts for a damaged save. The news isn't a toast, since it has to stay under the picture for as long as it's true. It leaves out data_table, since the keepsakes are a few pictures and not a table. It leaves out combobox, since there are at most twelve things to choose from, and typing would bring a phone's keyboard up over the cord. It has no shortcuts or tooltips, since every other control is a labeled button.

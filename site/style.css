@@ -96,6 +96,12 @@ h2 { color: var(--maize); font-size: 1.6rem; font-weight: 400 }
 .controls button[aria-pressed=true] { border-color: var(--maize); background: var(--maize); color: var(--night) }
 .controls button[aria-disabled=true] { opacity: .5; cursor: default }
 
+/* A notice lies over the sky, clear of the cords and the buttons. It has a button in place of its ×. */
+.toasts { --toasts-inset: 6rem auto auto 1rem }
+.toasts .toast { border: 2px solid var(--maize); background: var(--night); color: var(--wool) }
+.toasts .toast button { min-height: 40px; border: 2px solid var(--slate); background: none; color: var(--maize) }
+.toasts .toast-dismiss { display: none }
+
 /* These buttons sit at the end of the news, under the close-up. */
 .in-hand { float: right; flex-wrap: nowrap; gap: 2px; width: calc(100% * 128 / 608); height: 2.75rem; background: var(--night) }
 .in-hand button { flex: 1; min-width: 0; height: 100%; color: var(--maize); line-height: 1; white-space: normal }

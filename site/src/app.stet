@@ -1,4 +1,5 @@
 import widgets/dialog
+import widgets/toasts
 import ./audio { BrowserSpeaker, Speaker }
 import ./captions { Captions }
 import ./hung_cords { HungCords }
@@ -14,6 +15,11 @@ claim before playback.begin_again() { dialog.confirm returned true }
 
 // Nothing else can erase his life behind that question's back.
 claim never uses Storage.set except [playback.begin_again, playback.save_changes_since]
+
+// Nor is a save written over until it has been looked at for anything that would be lost.
+claim before Storage.set {
+  playback.tell_of_any_loss called or dialog.confirm returned true
+}
 
 action ask_to_begin_again() {
   skip if running
@@ -48,6 +54,7 @@ view Page() {
       <div class="controls"><button on.click={ask_to_begin_again()}>"Begin again"</button></div>
     </footer>
     <dialog.ConfirmDialog/>
+    <toasts.ToastList/>
   </main>
 }
 

@@ -1,7 +1,7 @@
 import test_tabs { BrowserTab, becomes_true, css, wait }
 import ./helpers {
-  click_times, count_shown, herd_size, hung_counts, hurry, hurry_until, is_available, is_inside, knots_shown,
-  offered, road, tab_with,
+  click_times, count_shown, herd_size, hung_counts, hurry, hurry_until, is_available, is_inside,
+  knots_shown, offered, road, tab_with,
 }
 
 with test_tabs

@@ -1,30 +1,38 @@
 // The page's state: the story, and how fast it's going.
 import storage
+import widgets/toasts
 import ./audio
 import ./rules/bundle { Good }
 import ./rules/cues { cue_between }
 import ./rules/life { Life }
 import ./rules/pacing { FrameMs, Pace, longest_frame_ms, play_frame }
 import ./rules/rafter { HungCord }
-import ./rules/save { life_in }
+import ./rules/save { life_in, read_save }
 import ./rules/story { Story }
 import ./rules/tying { Step }
 
 // Thirty pictures a second are plenty for pixels, and spare a battery.
 const shortest_frame_ms = 28
 
-// Earlier versions of the page saved here. It stands in until this one has saved something.
-live older_save = storage.slot("life", Life {}, from_text: life_in)
+const save_key = "life"
+
+// Earlier versions of the page saved here. It stands in until this one has saved something, even
+// something that can't be read.
+live older_save = storage.slot(save_key, Life {}, from_text: life_in)
+var had_newer_save = Storage.get(:unsent, save_key) is not none
 
 // Only the :unsent area outlasts a crash. Tabs follow each other, so that one which is behind can't
 // save over a gift.
 live saved = storage.slot(
-  "life",
-  @older_save.value,
+  save_key,
+  if @had_newer_save { Life {} } else { @older_save.value },
   from_text: life_in,
   area: :unsent,
   on.outside_change: follow_save(),
 )
+
+// The save as this tab last read or wrote it, so that no loss is told of twice.
+var known_save: Text? = none
 
 pub var story = Story(@saved.value)
 
@@ -35,6 +43,7 @@ pub var pace = if Window.matches_media("(prefers-reduced-motion: reduce)") {
 }
 
 task keep_time {
+  tell_of_any_loss()
   start(@saved.value)
 
   var last_frame = (await Window.next_frame()).floor()
@@ -49,6 +58,7 @@ task keep_time {
 
 // Only the end of an errand, or Begin again, sends this tab back to a trumpet.
 fn follow_save() {
+  tell_of_any_loss()
   life = @saved.value
   if life.is_level_with(@story.life) and life != Life {} {
     @story.take_up(life)
@@ -97,9 +107,37 @@ fn change_story(change: fn(edit Story)) {
 
 // Returns false if it would have saved over something newer.
 fn save_changes_since(earlier: Life) -> Bool {
+  tell_of_any_loss()
   later = @story.life
   @saved.change(newest => if newest == earlier { newest = copy later })
-  @saved.value == later
+  if @saved.value != later { return false }
+  @known_save = saved_text()
+  true
+}
+
+fn saved_text() -> Text? {
+  Storage.get(:unsent, save_key) else Storage.get(:local, save_key)
+}
+
+// A slot gives only what was kept, so this looks at the text itself.
+pub fn tell_of_any_loss() {
+  text = saved_text() else return
+  if @known_save == text { return }
+  @known_save = text
+  match (read_save(text)?.is_whole, @saved.value == Life {}) {
+    (some(true), _) => {}
+    (some(false), _) =>
+      tell("Part of the save couldn't be read, and was left out. The rest was kept.")
+    (none, true) => tell("The save couldn't be read, so the story starts from the beginning.")
+    (none, false) =>
+      tell("The save couldn't be read, so the story goes on from where this tab was.")
+  }
+}
+
+action tell(notice: Text) {
+  skip if running for notice
+
+  _ = await toasts.show_with_button(notice, "Dismiss", kind: :warning, duration: 0s)
 }
 
 fn sound_changes_since(earlier: Story) {

@@ -8,10 +8,7 @@ const started_over = "The save couldn't be read, so the story starts from the be
 
 const with_horses = `{"errand":28,"keepsakes":[{"good":"fish"}],"rafter":[{"generation":0,"cord":{"good":"fish","count":23}},{"generation":1,"cord":{"good":"horse","count":5}}]}`
 
-fn notices(tab: BrowserTab) -> List<Text> {
-  tab.texts(css(".toast")).map(notice => notice.replace("Dismiss", "").trim())
-}
-
+fn notices(tab: BrowserTab) -> List<Text> { tab.texts(css(".toast span")) }
 fn runner(tab: BrowserTab) -> Text { tab.texts(css(".dateline"))[0].cut('.').0 }
 fn wall(tab: BrowserTab) -> List<Text> { tab.texts(css(".wall li")) }
 
@@ -27,6 +24,9 @@ test "a cord of horses is left out with a notice, and saving goes on from the re
   expect_all_but_the_horses(tab)
   expect notices(tab) == [left_out] and is_inside(tab.bounding_box(css(".toast")), width, height)
   wait(4s)
+  notice = tab.bounding_box(css(".toast"))
+  expect not tab.bounding_boxes(css(".controls, .close-up, .news"))
+    .any(part => part.overlaps(notice))
   tab.click("Dismiss")
   expect notices(tab) == []
   parts = tab.bounding_boxes(css("#pass, .news, .cords button, .cords span"))

@@ -2,7 +2,7 @@
 import json { Json }
 import ./bundle { Cord }
 
-const rafter_room = 7
+pub const rafter_room = 7
 
 // `generation` says which runner tied it.
 pub data HungCord { generation: Size, cord: Cord }

@@ -1,13 +1,47 @@
 // Reading a saved life, which may have been damaged, or written by hand.
-import json
+import json { Json, Node }
+import ./bundle { Good, Subject }
 import ./life { Life }
+import ./rafter { HungCord, rafter_room }
+import ./tying { OwnCord }
 
 // `is_whole` says that nothing in the save was left out of `life`.
 pub data Save { life: Life, is_whole: Bool }
 
 // Returns none if the errand or the whole save can't be read.
 pub fn read_save(text: Str) -> Save? {
-  Save { life: try json.try_decode<Life>(text), is_whole: true }
+  // This refuses even a name that it doesn't know, since the next save would drop that.
+  life = json.decode_saved<Life>(text) catch _ {
+    return Save { life: try salvage(text), is_whole: false }
+  }
+
+  Save { life, is_whole: true }
 }
 
 pub fn life_in(text: Str) -> Life? { read_save(text)?.life }
+
+// Keeps each entry that can be read by itself.
+fn salvage(text: Str) -> Life? {
+  // A repeated name, or nesting without end, should spoil only the entry that it's in.
+  options = json.Options { allow_duplicates: true, keep_deeper_raw: true }
+  parsed = json.parse_with(text, options) catch _ { return none }
+  if parsed.root().as_object() is none { return none }
+
+  errand = parsed.root().get("errand")
+  hung = readable_items<HungCord>(parsed.at("rafter"))
+  Life {
+    errand: if errand is some(number) { try readable<Size>(number) } else { 0 },
+    keepsakes: readable_items<Subject>(parsed.at("keepsakes")),
+    felt: readable_items<Good>(parsed.at("felt")),
+    tied: readable<OwnCord>(parsed.at("tied")),
+    rafter: hung[max(hung.size - rafter_room, 0)..],
+  }
+}
+
+fn readable<T: Json + Owned>(entry: Node) -> T? {
+  entry.decode<T>() catch _ { return none }
+}
+
+fn readable_items<T: Json + Owned>(list: Node) -> List<T> {
+  (list.as_list() else json.no_items).filter_map(entry => readable<T>(entry))
+}

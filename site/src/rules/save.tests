@@ -82,15 +82,15 @@ test "of more than seven good hung cords, the last seven are kept" {
   }
 }
 
-test "a name that's unknown or repeated, or an entry of any depth, is a loss of just that part" {
+test "an unknown or repeated name, a null, or an entry of any depth, loses just that part" {
   deep = "[".repeat(5000) + "]".repeat(5000)
-  rest = each(`"raftr":[]`, `"errand":3`, `"felt":[null]`, "\"rafter\":[{deep}]")
+  rest = each(`"raftr":[]`, `"errand":3`, `"felt":[null]`, `"felt":null`, "\"rafter\":[{deep}]")
   expect read_save("\{\"errand\":3,\"keepsakes\":[\{\"place\":\"sea\"}],{rest}}")
     == Save { life: Life { errand: 3, keepsakes: [:place(:sea)] }, is_whole: false }
 }
 
-test "a part that's missing or null has nothing to lose" {
-  text = each(`{}`, `{"errand":0,"keepsakes":[]}`, `{"keepsakes":null,"tied":null}`)
+test "a part that's missing, or no cord of his own, is no loss" {
+  text = each(`{}`, `{"errand":0,"keepsakes":[]}`, `{"tied":null}`)
   expect read_save(text) == Save { life: Life {}, is_whole: true }
 }
 
