@@ -1,5 +1,5 @@
 import test_tabs { BrowserTab, TabStorageArea, becomes_true, css, wait }
-import ./helpers { count_shown, hung_counts, hurry_until, is_inside, offered, tab_with }
+import ./helpers { count_shown, hung_counts, hurry_until, is_inside, offered, road, tab_with }
 
 with test_tabs
 
@@ -130,4 +130,31 @@ test "damaged saves that keep coming don't pile up notices" {
   }
 
   expect notices(tab) == [left_out]
+}
+
+test "a repeated keepsake counts once, in its first place, with no notice" {
+  set_time_limit(120s)
+  tab = tab_with(`{"errand":13,"keepsakes":[{"good":"fish"},{"good":"macaw"},{"good":"fish"}]}`)
+  expect wall(tab) == ["a dried fish", "an elderly macaw"] and notices(tab) == []
+  hurry_until(tab, "walks down to the village")
+  expect runner(tab) == "Kusi, aged 16" and wall(tab) == ["an elderly macaw"] and notices(tab) == []
+}
+
+test "an errand above 1,000,000,000 can't be read" {
+  set_time_limit(120s)
+  tab = tab_with(each(`{"errand":1000000001}`, `{"errand":72057594037927936}`))
+  expect runner(tab) == "Waman, aged 16" and notices(tab) == [started_over]
+}
+
+test "the story goes on from errand 1,000,000,000, and a reload says that it's past the limit" {
+  set_time_limit(4m)
+  tab = tab_with(`{"errand":1000000000}`)
+  expect runner(tab) == "Rumi, aged 34" and notices(tab) == []
+  wait(3m)
+  expect runner(tab) == "Rumi, aged 43" and notices(tab) == []
+  spot = road(tab)
+  wait(10s)
+  expect road(tab) != spot
+  tab.reload()
+  expect runner(tab) == "Waman, aged 16" and notices(tab) == [started_over]
 }
