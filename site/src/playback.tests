@@ -158,3 +158,14 @@ test "the story goes on from errand 1,000,000,000, and a reload says that it's p
   tab.reload()
   expect runner(tab) == "Waman, aged 16" and notices(tab) == [started_over]
 }
+
+test "nothing breaks under random clicks in a life that can be read, but that no play could make" {
+  set_time_limit(120s)
+  unborn = `{"generation":72057594037927936,"cord":{"good":"cup","count":140}}`
+  unknown = `"felt":["fish","fish"],"tied":{"good":"crab","count":9}`
+  tab = tab_with("\{\"errand\":13,{unknown},\"rafter\":[{unborn},{unborn}]}")
+  expect hung_counts(tab) == [140, 140] and notices(tab) == []
+  tab.click("Tie a cord")
+  expect count_shown(tab) == "9 crabs"
+  tab.run_random_steps(40)
+}

@@ -10,12 +10,34 @@ pub data Save { life: Life, is_whole: Bool }
 
 // Returns none if the errand or the whole save can't be read.
 pub fn read_save(text: Str) -> Save? {
+  // Whatever the text, his errand is within the limit, and he has each keepsake just once.
+  claim if result is some(save) { save.life.errand <= 1_000_000_000 }
+  claim if result is some(save) { has_no_repeats(save.life.keepsakes) }
+
+  // A sound save opens whole, and one that opens whole has lost nothing.
+  claim if json.decode_saved<Life>(text) returns stored and stored.errand <= 1_000_000_000 {
+    result is some(save) and save.is_whole and has_all_of(save.life, stored)
+  } else {
+    result?.is_whole != true
+  }
+
   // This refuses even a name that it doesn't know, since the next save would drop that.
   life = json.decode_saved<Life>(text) catch _ {
     return Save { life: try salvage(text), is_whole: false }
   }
 
   Save { life, is_whole: true }
+}
+
+spec fn has_no_repeats(keepsakes: [Subject]) -> Bool {
+  every later in 0..keepsakes.size {
+    every earlier in 0..later { keepsakes[earlier] != keepsakes[later] }
+  }
+}
+
+spec fn has_all_of(life: Life, stored: Life) -> Bool {
+  life == Life { ..stored, keepsakes: life.keepsakes }
+    and every subject: Subject { life.keepsakes.has(subject) == stored.keepsakes.has(subject) }
 }
 
 pub fn life_in(text: Str) -> Life? { read_save(text)?.life }

@@ -1,6 +1,9 @@
 import json { Json }
 import ./bundle { Cord, Good, Subject }
+import ./helpers { play, play_until }
+import ./narration
 import ./rafter { HungCord }
+import ./story { Story }
 import ./tying { OwnCord }
 
 // None of these is a keepsake, a memory, a cord of his own, a hung cord or a list.
@@ -39,6 +42,10 @@ fn sound_ones<T: Copy>(listed: Listed<T>) -> List<T> {
   entries.filter_map(entry => if entry is :sound(value) { some(value) } else { none })
 }
 
+fn first_of_each(keepsakes: [Subject]) -> List<Subject> {
+  Set.of(keepsakes).map(subject => subject).sorted_by(subject => keepsakes.find(subject) else 0)
+}
+
 fn has_junk<T>(listed: Listed<T>) -> Bool {
   listed is :no_list(_) or (listed is :entries(entries) and entries.any(entry => entry is :junk(_)))
 }
@@ -55,7 +62,7 @@ test "whatever is wrong with a save's entries, the rest are kept in order, and i
   hung = sound_ones(rafter)
   life = Life {
     errand,
-    keepsakes: sound_ones(keepsakes),
+    keepsakes: first_of_each(sound_ones(keepsakes)),
     felt: sound_ones(felt),
     tied: if tied is some(:sound(cord)) { some(cord) } else { none },
     rafter: hung[max(hung.size - 7, 0)..],
@@ -99,7 +106,32 @@ test "nothing is kept of a save that isn't one, or whose errand can't be read" {
     expect read_save(text) is none
   }
 
-  for errand in ["-3", "2.5", "null", `"two"`, "[2]", "99999999999999999999"] {
-    expect read_save("\{\"errand\":{errand},\"felt\":[\"fish\"]}") is none
+  for errand in ["-3", "2.5", "null", `"two"`, "[2]", "1000000001", "99999999999999999999"] {
+    for felt in ["fish", "horse"] {
+      expect read_save("\{\"errand\":{errand},\"felt\":[\"{felt}\"]}") is none
+    }
   }
+}
+
+test "any life that opens can have its cords taken out, and its errand run to the end" (
+  life: Life,
+) {
+  save = read_save(json.encode(life)) else {
+    expect life.errand > 1_000_000_000
+    return
+  }
+
+  var story = Story(save.life)
+  for hung in save.life.rafter {
+    story.touch_hung(hung)
+    play(edit story, 15_000)
+    expect narration.news(story).contains(save.life.name())
+  }
+
+  story.take_out_own_cord()
+  story.take_step(:tie(:one))
+  story.put_away()
+  play_until(edit story, :resting)
+  play_until(edit story, :carrying)
+  expect story.life.errand == life.errand + 1
 }
