@@ -70,6 +70,9 @@ The proofs cover the story: the knots, the figures, their spots in the sky, and 
 - If its errand can be read, that's kept, with every keepsake, memory and hung cord that can be read, in order. Only the others are left out, such as an unknown thing or an impossible count. Of more than seven good hung cords, the last seven are kept.
 - A list that isn't a list is empty, and an unreadable cord of his own is bare. A field with an unknown name is left out too.
 - If the errand or the whole save can't be read, the story starts from the beginning. A tab that's already open goes on from where it was instead, and saves over it.
+- An errand above 1,000,000,000 can't be read.
+- A repeated keepsake or memory counts once, in its first place, with no notice.
+- A readable cord of his own is kept even if he no longer remembers its thing, but that thing isn't offered as a choice.
 - A notice over the sky says which of those happened, until it's dismissed. It comes again at a reload, until the story has saved what was kept. A tab that's open is told too, at the latest when it next saves.
 - A first visit gets no notice, and nor does a sound save. A missing field is no loss, so an older save keeps its errand and keepsakes, with a bare cord and an empty rafter.
 

@@ -5,6 +5,8 @@ import ./life { Life }
 import ./rafter { HungCord, rafter_room }
 import ./tying { OwnCord }
 
+const highest_errand = 1_000_000_000
+
 // `is_whole` says that nothing in the save was left out of `life`.
 pub data Save { life: Life, is_whole: Bool }
 
@@ -21,12 +23,11 @@ pub fn read_save(text: Str) -> Save? {
     result?.is_whole != true
   }
 
-  // This refuses even a name that it doesn't know, since the next save would drop that.
-  life = json.decode_saved<Life>(text) catch _ {
-    return Save { life: try salvage(text), is_whole: false }
-  }
-
-  Save { life, is_whole: true }
+  sound = decode(text)
+  found = sound else try salvage(text)
+  if found.errand > highest_errand { return none }
+  life = Life { ..found, keepsakes: once_each(found.keepsakes), felt: once_each(found.felt) }
+  Save { life, is_whole: sound is not none }
 }
 
 spec fn has_no_repeats(keepsakes: [Subject]) -> Bool {
@@ -36,11 +37,17 @@ spec fn has_no_repeats(keepsakes: [Subject]) -> Bool {
 }
 
 spec fn has_all_of(life: Life, stored: Life) -> Bool {
-  life == Life { ..stored, keepsakes: life.keepsakes }
+  life == Life { ..stored, keepsakes: life.keepsakes, felt: life.felt }
     and every subject: Subject { life.keepsakes.has(subject) == stored.keepsakes.has(subject) }
+    and every good: Good { life.felt.has(good) == stored.felt.has(good) }
 }
 
 pub fn life_in(text: Str) -> Life? { read_save(text)?.life }
+
+// This refuses even a name that it doesn't know, since the next save would drop that.
+fn decode(text: Str) -> Life? {
+  json.decode_saved<Life>(text) catch _ { return none }
+}
 
 // Keeps each entry that can be read by itself.
 fn salvage(text: Str) -> Life? {
@@ -66,4 +73,16 @@ fn readable<T: Json + Owned>(entry: Node) -> T? {
 
 fn readable_items<T: Json + Owned>(list: Node) -> List<T> {
   (list.as_list() else json.no_items).filter_map(entry => readable<T>(entry))
+}
+
+// Keeps each item in its first place.
+fn once_each<T: Equal + Copy>(items: [T]) -> List<T> {
+  claim every item: T { result.has(item) == items.has(item) }
+
+  var kept = List<T>()
+  for item in items {
+    if not kept.has(item) { kept.push(item) }
+  }
+
+  kept
 }

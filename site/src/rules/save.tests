@@ -42,8 +42,9 @@ fn sound_ones<T: Copy>(listed: Listed<T>) -> List<T> {
   entries.filter_map(entry => if entry is :sound(value) { some(value) } else { none })
 }
 
-fn first_of_each(keepsakes: [Subject]) -> List<Subject> {
-  Set.of(keepsakes).map(subject => subject).sorted_by(subject => keepsakes.find(subject) else 0)
+fn first_of_each<T: Equal + Copy>(items: [T]) -> List<T> {
+  places = List.filled_by(items.size, place => place)
+  places.filter(place => items.find(items[place]) == place).map(place => items[place])
 }
 
 fn has_junk<T>(listed: Listed<T>) -> Bool {
@@ -63,7 +64,7 @@ test "whatever is wrong with a save's entries, the rest are kept in order, and i
   life = Life {
     errand,
     keepsakes: first_of_each(sound_ones(keepsakes)),
-    felt: sound_ones(felt),
+    felt: first_of_each(sound_ones(felt)),
     tied: if tied is some(:sound(cord)) { some(cord) } else { none },
     rafter: hung[max(hung.size - 7, 0)..],
   }
