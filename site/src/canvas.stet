@@ -9,12 +9,18 @@ pub fn show(canvas: HTMLCanvasElement, picture: Picture) {
   pen.put_image_data(image, 0, 0)
 }
 
-// A small picture that decorates the words beside it. It's painted once, when it appears.
+// The browser wipes every canvas when its graphics restart, as they do after a driver fails.
+fn keep_showing(canvas: HTMLCanvasElement, picture: Picture) {
+  show(canvas, picture)
+  canvas.on_contextrestored(_ => show(canvas, picture))
+}
+
+// A small picture that decorates the words beside it. It keeps the one that it appeared with.
 pub view Drawing(picture: Picture) {
   <canvas
     width={picture.width}
     height={picture.height}
     aria-hidden="true"
-    on.mount={show(element, picture)}
+    on.mount={keep_showing(element, picture)}
   ></canvas>
 }

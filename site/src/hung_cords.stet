@@ -35,7 +35,7 @@ view Hung(hung: HungCord) {
     aria-disabled={not playback.story.is_free()}
     on.click={feel()}
   >
-    // A drawing is painted only once, so it needs a new key when another cord takes this place.
+    // A drawing keeps its first picture, so it needs a new key when another cord takes this place.
     <Drawing key="{hung.cord.count} {dye.name}" picture={draw_hung_cord(hung.cord, dye)}/>
     <span>"{name}'s"</span>
     <span>{things}</span>

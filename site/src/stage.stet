@@ -10,6 +10,9 @@ import ./rules/rafter { HungCord }
 
 fn animate_pass(element: HTMLCanvasElement) {
   scenery = Scenery()
+
+  // A paused story doesn't change, so nothing else would repaint a canvas that the browser wiped.
+  element.on_contextrestored(_ => canvas.show(element, draw_pass(scenery, playback.story)))
   loop {
     shown = playback.story
     canvas.show(element, draw_pass(scenery, shown))
@@ -18,6 +21,7 @@ fn animate_pass(element: HTMLCanvasElement) {
 }
 
 fn animate_close_up(element: HTMLCanvasElement) {
+  element.on_contextrestored(_ => canvas.show(element, draw_close_up(playback.story)))
   loop {
     shown = playback.story
     canvas.show(element, draw_close_up(shown))
