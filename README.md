@@ -5,6 +5,7 @@ An Inca relay runner spends his years on one mountain pass, and pictures in the 
     stet run --watch    # serves it at http://127.0.0.1:8080
     stet prove          # proves the claims
     stet test           # runs the tests, some of which need Chromium
+    stet test --scripts # also runs test/'s scripts, which need Python and Chromium
     stet release        # writes the site to site/dist
 
 **Touch a cord** as he runs, or touch the pass itself. His thumb goes down the knots, a cloud gathers for each thing counted, and then the clouds become his guess at it. Touch again to hurry his thumb. Once the clouds have taken shape, the same cord starts over, and the pass goes on to the next one. Left alone, he counts one cord himself.
@@ -15,10 +16,8 @@ An Inca relay runner spends his years on one mountain pass, and pictures in the 
 
 ## Open questions for the owner
 
-Trying the old man's guess clashes with two rules in SPEC.md. On just those cords the rule is kept, and he goes straight to his own picture.
-
-- **May he try a guess that's made of things he hasn't seen?** For now he doesn't, since he never pictures such a shape. Mayta has never seen a guinea pig, so he can't try Kusi's fish. This leaves out a lot: others can try all twelve guesses of a herder's son, but only the macaws and gold cups of a weaver's, and none of a fowler's.
-- **May he try a guess at something that he has a keepsake of?** For now he doesn't, since that part of his sky is corrected for good. With a dried fish on his wall, Kusi sees Waman's fish as real fish from the start.
+- **Should a paused tab follow another tab that's running?** For now it does, since tabs share one life. When the other ends an errand, the paused one goes to the next bundle and stays paused.
+- **What should follow errand 1,000,000,000?** For now the story goes on and is saved, but that save is above the limit. So the next opening says that it couldn't be read, and starts from the beginning. Only a save that's edited by hand gets that far.
 
 ## The rules that it keeps
 
@@ -26,7 +25,7 @@ The proofs cover the story: the knots, the figures, their spots in the sky, and 
 
 - **What's drawn and what's saved.** The tests mostly read back the pictures that the page paints.
 - **The controls.** That a button or a touch of the pass reaches the right cord, and that Pause and Hurry set the pace.
-- **The clock.** The proofs count the story's own seconds, and not real ones. Those run slow on a device that draws under four frames a second.
+- **The clock.** The proofs count the story's own seconds, and not real ones. Those stretch on a device that draws under four frames a second, which is allowed.
 
 | Rule | Proved | Only tested |
 |-|-|-|
@@ -40,8 +39,11 @@ The proofs cover the story: the knots, the figures, their spots in the sky, and 
 | His own cord is an honest number too. | Tying or untying a knot changes the count by that knot's worth, unless it would go above 140 or below 0. Choosing another thing keeps the count. The exchanges, such as ten ones for a ten, account for every knot that comes or goes. The sky goes by the cord's count, and what's proved above of knots, spots and shapes holds for this cord and for a hung one. | The words of the news. The drawing of his cord and its numeral, which is read back from 0 to 140. That its figures and their place are drawn within two seconds, and none for a bare cord. |
 | A cord that's out leaves the story where it was. | Nothing that's done with his own cord or a hung one changes the hour, his place in the errand, the bundle's count or the traveler's gift. No cord is out during a visit or a farewell. At any other time a hung one can be, and so can his own if he remembers something. | That a pause holds and a hurry ends. That another tab's knot doesn't move him. |
 | A hung cord says just what its runner left on it. | Nothing in the story changes the rafter but a farewell. That hangs his cord as he left it, unless it's bare. An eighth displaces the oldest, and the rest keep their order. A runner feels the very cord that was touched, one knot at a time. | That the rafter is saved, and shared by tabs. Each cord's label, and its drawing, which is read back for every count. |
-| While Pause is down, the story never moves on. | A paused frame changes neither the hour, his place in the errand, his bundle nor his wall, and he goes on counting. Once it's let go, he hands over at the next frame if he has arrived and finished his count. | That all three cords can be felt at the far hut. |
+| While Pause is down, the story never moves on. | A paused frame doesn't change the hour, his place in the errand, his bundle or his wall, and he goes on counting. Once it's let go, he hands over at the next frame if he has arrived and finished his count. | That the page plays its frames this way, and that another cord can be felt at the far hut. Begin again and another tab's errand still move a paused tab. |
 | He tries the old man's guess first. | The guess is the old man's from before any gift. It's tried unless it's the same as his own picture, he has the thing's keepsake, or it has a piece that he hasn't seen. It has formed two seconds after the count's end and stays until five, and his own has formed by seven. The count stays the same throughout. Until his own has formed, a touch of the finished cord does nothing, and after that it starts the count over. Only a hung cord's figures get an old guess, and it shares no piece with his horizon. Trying changes nothing on the rafter or the wall. | That the right number of figures is drawn in each shape, before the change and after it. Partway through it, only an eye has checked them. The captions and the news, and that there's no new sound. |
+| Touching a cord or its name feels that cord, and no other. | | That nothing lies over any bundle's cords or names in nine windows, nor over a hung cord's name. That a broad finger on the ends of every name reaches its cord, in three. |
+| No save stops the page, and nothing in one is lost untold. | Whatever is opened has an errand of at most 1,000,000,000, and each keepsake once. A save counts as sound just when Stet's strict reader takes all of it and its errand is within the limit, and then nothing in it is lost but repeats. Only Begin again writes the save without the check for a loss being called first. | What's kept of a damaged save, and the order of the keepsakes. That the check shows the right notice. That an opened life plays on without a panic. |
+| Every picture is back within two seconds of the browser's recovering from a graphics restart. | | A script crashes Chromium's graphics process, with each kind of cord in hand. Each canvas of the paused page has to come back pixel for pixel, with the words unchanged, and none of a running page may be blank. |
 | The pass goes through dawns, rains and frosts, and the sea moves. | | The sky and the grass by hour and season, the stars, rain and frost each in its own season, and the sea's drift and swell. |
 
 - **Eight colors.** A picture's pixels can't hold any other. It's tested that each reaches the canvas as its own color.
@@ -59,7 +61,8 @@ The proofs cover the story: the knots, the figures, their spots in the sky, and 
 - At his farewell his cord is hung, unless it's bare, and the boy starts a bare one. The rafter holds seven, oldest first, and an eighth displaces the oldest. Each is labeled with who tied it and what it counts, but not with its number. It's dyed like its runner's tunic.
 - When he has felt a hung cord to its end, he first tries the guess of the runner who tied it, as it was before any traveler put it right. The clouds have that shape within two seconds, the captions give its pieces and its thought, and the news says whose it is. The place on the horizon is his own throughout.
 - Five seconds after the count's end the clouds start to change, and the captions and the news become his own. By seven seconds the clouds are his own picture.
-- There's nothing to try if the two pictures are the same, if he has the thing's keepsake, or if the old guess has a piece that he hasn't seen. A keepsake that comes from another tab ends a try at once.
+- There's nothing to try if the two pictures are the same. He tries no guess with a piece that he hasn't seen, since he never pictures such a shape, and none at a thing whose keepsake he has, since that's corrected for good. He goes straight to his own picture, and the page doesn't say why.
+- A keepsake that comes from another tab ends a try at once. On a very slow device, a try's seconds stretch.
 - A hung cord is hurried by touching it or the pass. From the count's end until his own picture has taken shape, neither touch does anything. After that either one starts it over, old guess and all. He can put it away, or take out another, at any moment.
 - No cord can be taken out during a traveler's visit, the boy's coming or the farewell. His own also needs him to remember something. He can go straight from his own to a hung one, and back.
 - While a cord is out the story stands still, even partway through a count, and Pause and Hurry are unavailable. Afterward a pause still holds, and a hurry is over. Neither kind of cord has a say in a traveler's gift.
@@ -85,7 +88,7 @@ The proofs cover the story: the knots, the figures, their spots in the sky, and 
 - People walk past the things along the road, but nobody stops on one. A traveler's llama waits by the hut, clear of the fire and the pot.
 - "For good" means for the rest of his life. At his farewell he walks off past his own hut, down to the village, and hands down only his newest keepsake.
 - The runners are a herder's, a weaver's and a fowler's son in turn. Three kinds are enough, so the fourth guesses as the first did.
-- On a phone whose window is at least 360 by 640, held either way, the page opens with the whole pass, the news and all three cords in view. Each cord is at least 40 pixels wide to the finger. Where the names would crowd each other, the middle one goes lower. A cord's outline crosses no name.
+- On a phone whose window is at least 360 by 640, held either way, the page opens with the whole pass, the news and all three cords in view. Each cord is at least 40 pixels wide to the finger. Where the names would crowd each other, the middle one goes lower. A cord's outline crosses no name, and every letter of a name reaches its own cord.
 - At any width from 360 up, neither the dateline nor the news moves the pass or the cords.
 - A reload or a crash goes back to the trumpet of the errand that he was on. If the device asks for less motion, the page opens paused.
 - Tabs share one life. When one saves, the others take it up, and one that missed the save does so when it next has something to save. When two tabs race, one gift is kept, and both tabs show it.
@@ -94,6 +97,6 @@ The proofs cover the story: the knots, the figures, their spots in the sky, and 
 
 ## The code
 
-site/src/rules/ has the rules and their claims, with no vars or views. site/src/art/ turns a story into pictures, without a browser. The files beside those folders are the page, whose state is in playback.stet.
+site/src/rules/ has the rules and their claims, with no vars or views. site/src/art/ turns a story into pictures, without a browser. The files beside those folders are the page, whose state is in playback.stet. test/ has two scripts that drive the built page, for what a page test can't do.
 
 It uses Stet's look, restyled, its dialog, and toasts for a damaged save. The news isn't a toast, since it has to stay under the picture for as long as it's true. It leaves out data_table, since the keepsakes are a few pictures and not a table. It leaves out combobox, since there are at most twelve things to choose from, and typing would bring a phone's keyboard up over the cord. It has no shortcuts or tooltips, since every other control is a labeled button.
