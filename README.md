@@ -14,11 +14,6 @@ An Inca relay runner spends his years on one mountain pass, and pictures in the 
 
 **Tie a cord** stops the pass and takes out a cord of his own. Choose what it counts, tie and untie its knots, and the sky follows. At his farewell it's hung **on the rafter**, where a touch has a later runner feel it, try the old man's guess, and then picture it in his own way. **Put it away** goes back to the story.
 
-## Open questions for the owner
-
-- **Should a paused tab follow another tab that's running?** For now it does, since tabs share one life. When the other ends an errand, the paused one goes to the next bundle and stays paused.
-- **What should follow errand 1,000,000,000?** For now the story goes on and is saved, but that save is above the limit. So the next opening says that it couldn't be read, and starts from the beginning. Only a save that's edited by hand gets that far.
-
 ## The rules that it keeps
 
 The proofs cover the story: the knots, the figures, their spots in the sky, and where he is. They don't rule out a panic, and they leave these to the tests, for every rule below:
@@ -73,7 +68,7 @@ The proofs cover the story: the knots, the figures, their spots in the sky, and 
 - If its errand can be read, that's kept, with every keepsake, memory and hung cord that can be read, in order. Only the others are left out, such as an unknown thing or an impossible count. Of more than seven good hung cords, the last seven are kept.
 - A list that isn't a list is empty, and an unreadable cord of his own is bare. A field with an unknown name is left out too.
 - If the errand or the whole save can't be read, the story starts from the beginning. A tab that's already open goes on from where it was instead, and saves over it.
-- An errand above 1,000,000,000 can't be read.
+- An errand above 1,000,000,000 can't be read. Play goes on past that errand, and the save then can't be read at the next opening.
 - A repeated keepsake or memory counts once, in its first place, with no notice.
 - A readable cord of his own is kept even if he no longer remembers its thing, but that thing isn't offered as a choice.
 - A notice over the sky says which of those happened, until it's dismissed. It comes again at a reload, until the story has saved what was kept. A tab that's open is told too, at the latest when it next saves.
@@ -92,7 +87,7 @@ The proofs cover the story: the knots, the figures, their spots in the sky, and 
 - At any width from 360 up, neither the dateline nor the news moves the pass or the cords.
 - A reload or a crash goes back to the trumpet of the errand that he was on. If the device asks for less motion, the page opens paused.
 - Tabs share one life. When one saves, the others take it up, and one that missed the save does so when it next has something to save. When two tabs race, one gift is kept, and both tabs show it.
-- Another tab's knot, choice or memory leaves this tab's runner where he is. The end of an errand there sends him to the next trumpet, but a cord that's out stays out, unless the runner has changed or begun again.
+- Another tab's knot, choice or memory leaves this tab's runner where he is. The end of an errand there sends him to the next trumpet, but a cord that's out stays out, unless the runner has changed or begun again. A paused tab follows too, and stays paused.
 - The way of knotting numbers is real. The messages, the people and the guesses are invented.
 
 ## The code
