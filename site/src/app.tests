@@ -1,52 +1,23 @@
-import test_tabs { BrowserTab, TestColor, becomes_true, css, open_blank_tab, wait }
-import ./helpers { hurry, hurry_until }
+import test_tabs { BrowserTab, becomes_true, css, wait }
+import ./helpers {
+  begin_again, blank_tab, click_times, count_shown, herd_size, hurry, hurry_until, is_wool_at,
+  tab_with, tab_with_first_bundle, wall,
+}
 import ./rules/cues { Cue }
 
 with test_tabs
 
 const with_fish = `{"errand":5,"keepsakes":[{"good":"fish"}]}`
-const wool = TestColor { r: 0xf8, g: 0xf0, b: 0xdc, a: 255 }
-
-// At this size, each pixel of a canvas is two of the screen's.
-fn blank_tab() -> BrowserTab {
-  tab = open_blank_tab()
-  tab.resize(1280, 800)
-  tab.set_frame_rate(4)
-  tab
-}
-
-fn tab_with_first_bundle() -> BrowserTab {
-  tab = blank_tab()
-  tab.visit("/")
-  wait(4s)
-  tab
-}
-
-// A test can reach the :unsent area only while the page is open.
-fn tab_with_saved(life: Str?) -> BrowserTab {
-  tab = blank_tab()
-  tab.visit("/")
-  tab.store(:unsent, "life", life, is_heard: false)
-  tab.reload()
-  tab
-}
-
-// Looks at the middle of each of the forty patches of sky that a herd can have.
-fn clouds_in_herd(tab: BrowserTab) -> Int {
-  List.filled_by(40, index => (33 + index % 10 * 46, 19 + index / 10 * 34)).count(((x, y)) => {
-    [-3, 4].any(aside => tab.color_at(css("#pass"), F64(2 * (x + aside)), F64(2 * y)) == wool)
-  })
-}
 
 test "touching the fish cord gathers ten clouds for each knot, until there are forty" {
   set_time_limit(120s)
   tab = tab_with_first_bundle()
   tab.click("Feel the cord of fish")
   wait(1s)
-  expect clouds_in_herd(tab) == 10
-  expect tab.texts(css("#count h2")) == ["10…"]
+  expect herd_size(tab) == 10
+  expect count_shown(tab) == "10…"
   wait(5s)
-  expect clouds_in_herd(tab) == 40
+  expect herd_size(tab) == 40
   expect tab.texts(css(".thoughts h2")) == ["40 fish", "from the sea"]
   expect tab.texts(css("#count li")) == ["a llama", "a potato leaf"]
   expect tab.has_text(css("#count"), "small llamas, with fins")
@@ -56,7 +27,7 @@ test "touching the fish cord gathers ten clouds for each knot, until there are f
 
 test "nothing that's listed for Mayta's two fish is listed for his sea" {
   set_time_limit(120s)
-  tab = tab_with_saved(`{"errand": 28}`)
+  tab = tab_with(`{"errand": 28}`)
   wait(4s)
   tab.click("Feel the cord of fish")
   wait(3s)
@@ -80,11 +51,11 @@ test "each button lies over its own cord" {
 test "touching a cord again hurries him, and touching another drops the count" {
   set_time_limit(120s)
   tab = tab_with_first_bundle()
-  for _ in 0..5 { tab.click("Feel the cord of crabs") }
-  expect tab.texts(css("#count h2")) == ["100 + 10 + 10 + 1…"]
+  click_times(tab, "Feel the cord of crabs", 5)
+  expect count_shown(tab) == "100 + 10 + 10 + 1…"
   tab.press_in("Feel the cord of rafts", "enter")
   wait(4s)
-  expect tab.texts(css("#count h2")) == ["3 rafts"]
+  expect count_shown(tab) == "3 rafts"
   expect tab.texts(css(".news")) == ["There are two more cords to feel."]
 }
 
@@ -99,7 +70,7 @@ test "one hurrying touch too many doesn't wipe out the forty fish" {
     wait(250ms)
   }
 
-  expect tab.texts(css("#count h2")) == ["40 fish"]
+  expect count_shown(tab) == "40 fish"
 }
 
 test "a trumpet comes first, and there's no cord to feel until the bundle arrives" {
@@ -119,7 +90,7 @@ test "while the pass is paused he keeps the bundle, and its cords can still be c
   tab.click("Pause")
   tab.click("Feel the cord of crabs")
   wait(60s)
-  expect tab.texts(css("#count h2")) == ["126 crabs"]
+  expect count_shown(tab) == "126 crabs"
   expect tab.texts(css(".dateline")) == ["Waman, aged 16. Dawn at sowing time."]
   tab.click("Pause")
   wait(8s)
@@ -134,14 +105,14 @@ test "paused at the far hut, he keeps the bundle after his count, until Pause is
   wait(27s)
   tab.click("Feel the cord of crabs")
   wait(3s)
-  expect tab.texts(css("#count h2"))[0].ends_with("…")
+  expect count_shown(tab).ends_with("…")
   tab.click("Pause")
   wait(20s)
-  expect tab.texts(css("#count h2")) == ["126 crabs"]
+  expect count_shown(tab) == "126 crabs"
   expect tab.texts(css(".cords span")) == ["fish", "rafts", "crabs"]
   tab.click("Feel the cord of rafts")
   wait(4s)
-  expect tab.texts(css("#count h2")) == ["3 rafts"]
+  expect count_shown(tab) == "3 rafts"
   tab.click("Pause")
   wait(1s)
   expect tab.has_text(css(".news"), "The bundle goes on without him.")
@@ -154,7 +125,7 @@ test "someone who asks for less motion gets a still pass, with a bundle to feel"
   expect tab.attribute("Pause", "aria-pressed") == "true"
   tab.click("Feel the cord of rafts")
   wait(4s)
-  expect tab.texts(css("#count h2")) == ["3 rafts"]
+  expect count_shown(tab) == "3 rafts"
 }
 
 test "hurrying stops at a touch, or when a visitor comes" {
@@ -172,7 +143,7 @@ test "hurrying stops at a touch, or when a visitor comes" {
 
 test "a traveler's fish corrects the sky, and it's still corrected after a reload" {
   set_time_limit(120s)
-  tab = tab_with_saved(`{"errand": 4}`)
+  tab = tab_with(`{"errand": 4}`)
   hurry_until(tab, "for once isn't running")
   expect tab.texts(css("#count li")) == ["a llama", "a potato leaf"]
   expect tab.count(css(".wall li")) == 0
@@ -181,31 +152,26 @@ test "a traveler's fish corrects the sky, and it's still corrected after a reloa
   expect tab.has_text(css(".dateline"), "Waman, aged 28.")
   expect tab.texts(css(".ingredients li")) == ["a dried fish", "a terrace"]
   tab.reload()
-  expect tab.texts(css(".wall li")) == ["a dried fish"]
+  expect wall(tab) == ["a dried fish"]
   expect tab.has_text(css(".dateline"), "Waman, aged 31.")
 
   // The fish's belly shows on the wall by the west hut, which is where the next errand ends.
   hurry_until(tab, "He gets his breath back")
-  expect tab.color_at(css("#pass"), 246.0, 464.0) == wool
+  expect is_wool_at(tab, "#pass", 123, 232)
 }
 
 test "an errand, a gift, a farewell and a fresh start each outlast a browser that's killed" {
   set_time_limit(120s)
-  (errand, news, runner, wall) = each(
+  (errand, news, runner, keepsakes) = each(
     (3, some("He gets his breath back"), "Waman, aged 28.", ""),
     (4, some("leaves him a dried fish"), "Waman, aged 31.", "a dried fish"),
     (13, some("walks down to the village"), "Kusi, aged 16.", ""),
     (15, none, "Waman, aged 16.", ""),
   )
 
-  tab = tab_with_saved("\{\"errand\": {errand}}")
+  tab = tab_with("\{\"errand\": {errand}}")
   on_disk = tab.stored(:local, "life")
-  if news is some(words) {
-    hurry_until(tab, words)
-  } else {
-    tab.click("Begin again")
-    tab.click("Forget it all")
-  }
+  if news is some(words) { hurry_until(tab, words) } else { begin_again(tab) }
 
   // A test can't kill the browser, so it does what that would: undoes the last minute of :local.
   for key in tab.stored_keys(:local) { tab.store(:local, key, none, is_heard: false) }
@@ -215,7 +181,7 @@ test "an errand, a gift, a farewell and a fresh start each outlast a browser tha
   reopened = blank_tab()
   reopened.visit("/")
   expect reopened.has_text(css(".dateline"), runner)
-  expect reopened.texts(css(".wall li")).join(", ") == wall
+  expect wall(reopened).join(", ") == keepsakes
 }
 
 test "a life that an earlier version saved goes on, until it's forgotten" {
@@ -227,83 +193,79 @@ test "a life that an earlier version saved goes on, until it's forgotten" {
   hurry_until(tab, "He gets his breath back")
   tab.reload()
   expect tab.has_text(css(".dateline"), "Waman, aged 34.")
-  expect tab.texts(css(".wall li")) == ["a dried fish"]
+  expect wall(tab) == ["a dried fish"]
 
-  tab.click("Begin again")
-  tab.click("Forget it all")
+  begin_again(tab)
   expect tab.stored(:local, "life") == `{"errand":0,"keepsakes":[],"felt":[],"rafter":[]}`
 }
 
 test "after his last errand, a younger runner makes something else of the same count" {
   set_time_limit(120s)
-  tab = tab_with_saved(`{"errand": 13}`)
+  tab = tab_with(`{"errand": 13}`)
   hurry_until(tab, "That was Waman's last bundle.")
-  count = tab.texts(css("#count h2"))
+  count = count_shown(tab)
   expect tab.texts(css("#count li")) == ["a farmer", "his rope"]
   wait(8s)
   expect tab.has_text(css(".dateline"), "Kusi, aged 16.")
-  expect tab.texts(css("#count h2")) == count
+  expect count_shown(tab) == count
   expect tab.texts(css("#count li")) == ["a guinea pig", "his rope"]
 }
 
 test "a second tab that's running behind takes up the gift, and doesn't save over it" {
   set_time_limit(120s)
-  tab = tab_with_saved(`{"errand": 4}`)
+  tab = tab_with(`{"errand": 4}`)
   other = blank_tab()
   other.visit("/")
   hurry_until(tab, "leaves him a dried fish")
   hurry_until(other, "He gets his breath back")
   tab.reload()
   expect tab.has_text(css(".dateline"), "aged 34.")
-  for either in [tab, other] { expect either.texts(css(".wall li")) == ["a dried fish"] }
+  for either in [tab, other] { expect wall(either) == ["a dried fish"] }
 }
 
 test "a tab that never heard of another's gift takes it up, and doesn't save over it" {
   set_time_limit(120s)
 
   // The first thing that it has to save is a new memory, or else the end of its errand.
-  tab = tab_with_saved(each(`{"errand": 3}`, `{"errand": 3, "felt": ["lord"]}`))
+  tab = tab_with(each(`{"errand": 3}`, `{"errand": 3, "felt": ["lord"]}`))
   tab.store(:unsent, "life", with_fish, is_heard: false)
   tab.click(hurry)
   expect becomes_true(30s, () => not tab.has_text(css(".dateline"), "aged 25."))
   expect tab.stored(:unsent, "life") == with_fish
-  expect tab.texts(css(".wall li")) == ["a dried fish"]
+  expect wall(tab) == ["a dried fish"]
   expect tab.has_text(css(".dateline"), "aged 31.")
 }
 
 test "when two tabs are given different gifts at once, the one that was saved first stays" {
   set_time_limit(120s)
-  (first, second) = (tab_with_saved(`{"errand": 4}`), tab_with_saved(`{"errand": 4}`))
+  (first, second) = (tab_with(`{"errand": 4}`), tab_with(`{"errand": 4}`))
   wait(4s)
   first.click("Feel the cord of fish")
   second.click("Feel the cord of crabs")
   for tab in [first, second] { tab.click(hurry) }
   expect becomes_true(30s, () => [first, second].any(tab => tab.count(css(".wall li")) == 1))
-  gifts = first.texts(css(".wall li")) + second.texts(css(".wall li"))
+  gifts = wall(first) + wall(second)
   wait(1s)
   first.reload()
-  for tab in [first, second] {
-    expect gifts.all(gift => tab.texts(css(".wall li")) == [gift])
-  }
+  for tab in [first, second] { expect gifts.all(gift => wall(tab) == [gift]) }
 }
 
 test "a new memory is saved at once, and doesn't send another tab back to its trumpet" {
   set_time_limit(120s)
   (tab, other) = (tab_with_first_bundle(), tab_with_first_bundle())
-  for _ in 0..5 { tab.click("Feel the cord of rafts") }
+  click_times(tab, "Feel the cord of rafts", 5)
   expect tab.stored(:unsent, "life") == `{"errand":0,"keepsakes":[],"felt":["raft"],"rafter":[]}`
   wait(1s)
   expect other.has_text(css(".news"), "He runs with a bundle")
 
-  tab.click("Begin again")
-  tab.click("Forget it all")
+  begin_again(tab)
   wait(1s)
   expect other.has_text(css(".news"), "A shell trumpet!")
 }
 
 test "a tab that never heard of another's memory keeps both that and its own gift" {
   set_time_limit(120s)
-  tab = tab_with_saved(`{"errand": 4}`)
+  tab = tab_with(`{"errand": 4}`)
   hurry_until(tab, "for once isn't running")
   tab.store(:unsent, "life", `{"errand":4,"felt":["fish","crab"]}`, is_heard: false)
   wait(8s)
@@ -314,12 +276,12 @@ test "a tab that never heard of another's memory keeps both that and its own gif
 
 test "the story goes on, with its gifts, until the browser has room to save it" {
   set_time_limit(120s)
-  tab = tab_with_saved(`{"errand": 4}`)
+  tab = tab_with(`{"errand": 4}`)
   tab.set_storage_full(true)
   hurry_until(tab, "leaves him a dried fish")
   tab.click(hurry)
   expect becomes_true(30s, () => tab.has_text(css(".dateline"), "aged 34."))
-  expect tab.texts(css(".wall li")) == ["a dried fish"]
+  expect wall(tab) == ["a dried fish"]
 
   tab.set_storage_full(false)
   expect becomes_true(30s, () => tab.has_text(css(".dateline"), "aged 37."))
@@ -328,12 +290,11 @@ test "the story goes on, with its gifts, until the browser has room to save it" 
 }
 
 test "beginning again has to be confirmed, and outlasts a reload" {
-  tab = tab_with_saved(`{"errand": 15}`)
+  tab = tab_with(`{"errand": 15}`)
   tab.click("Begin again")
   tab.click("Cancel")
   expect tab.has_text(css(".dateline"), "Kusi, aged 19.")
-  tab.click("Begin again")
-  tab.click("Forget it all")
+  begin_again(tab)
   expect tab.has_text(css(".dateline"), "Waman, aged 16.")
   tab.reload()
   expect tab.has_text(css(".dateline"), "Waman, aged 16.")
@@ -341,7 +302,7 @@ test "beginning again has to be confirmed, and outlasts a reload" {
 
 test "the first errand is saved, even over a save that can't be read" {
   set_time_limit(120s)
-  tab = tab_with_saved(each(none, some("knots")))
+  tab = tab_with(each(none, some("knots")))
   hurry_until(tab, "He gets his breath back")
   expect tab.stored(:unsent, "life") == `{"errand":1,"keepsakes":[],"felt":["fish"],"rafter":[]}`
 }
@@ -355,11 +316,11 @@ test "it fits a phone, with cords that are wide enough for a finger" {
 
 test "touching the pass itself goes through the cords in turn" {
   tab = tab_with_first_bundle()
-  for _ in 0..6 { tab.click(css("#pass")) }
-  expect tab.texts(css("#count h2")) == ["40 fish"]
+  click_times(tab, css("#pass"), 6)
+  expect count_shown(tab) == "40 fish"
   wait(2s)
-  for _ in 0..5 { tab.click(css("#pass")) }
-  expect tab.texts(css("#count h2")) == ["3 rafts"]
+  click_times(tab, css("#pass"), 5)
+  expect count_shown(tab) == "3 rafts"
 }
 
 test "the sound is off until it's asked for, and a count goes on as usual with it" {
@@ -369,7 +330,7 @@ test "the sound is off until it's asked for, and a count goes on as usual with i
   expect tab.attribute("Sound", "aria-pressed") == "true"
   tab.click("Feel the cord of rafts")
   wait(4s)
-  expect tab.texts(css("#count h2")) == ["3 rafts"]
+  expect count_shown(tab) == "3 rafts"
 }
 
 type Listener {}
@@ -385,7 +346,7 @@ test "with the sound on, each knot is heard, and then the vision" with Speaker =
   tab = tab_with_first_bundle()
   expect heard() == []
   tab.click("Sound")
-  for _ in 0..2 { tab.click("Feel the cord of rafts") }
+  click_times(tab, "Feel the cord of rafts", 2)
   wait(4s)
   expect heard() == [:trumpet, :knot(:one), :knot(:one), :knot(:one), :vision]
 }
@@ -396,8 +357,7 @@ test "a trumpet sounds after Begin again, or after another tab's save" with Spea
   tab.click("Sound")
   expect heard() == [:trumpet]
   if each(true, false) {
-    tab.click("Begin again")
-    tab.click("Forget it all")
+    begin_again(tab)
   } else {
     // It waits until the tab is in view.
     tab.hide()

@@ -1,7 +1,7 @@
 import test_tabs { BrowserTab, becomes_true, css, wait }
 import ./helpers {
-  click_times, count_shown, herd_size, hung_counts, hurry, hurry_until, is_available, is_inside,
-  knots_shown, offered, road, tab_with,
+  begin_again, click_times, count_shown, herd_size, hung_counts, hung_text, hurry, hurry_until,
+  is_available, is_inside, knots_shown, offered, road, save_with_rafter, tab_with, wall,
 }
 
 with test_tabs
@@ -46,8 +46,7 @@ test "Waman leaves 102 fish on the rafter, where they outlast Kusi's knots and a
   expect hung_counts(tab) == [102]
 }
 
-const with_fish_hung =
-  `{"errand":14,"rafter":[{"generation":0,"cord":{"good":"fish","count":102}}]}`
+const with_fish_hung = save_with_rafter(`"errand":14`, [hung_text(0, "fish", 102)])
 
 test "touching a hung cord brings it and the whole pass into view" {
   set_time_limit(120s)
@@ -83,17 +82,12 @@ test "a hung cord is hurried by keyboard or by the pass, and stays out through a
 }
 
 // Seven runners have left 2 to 8 pineapples.
-const full_rafter = List
-  .filled_by(
-    7,
-    runner => "\{\"generation\":{runner},\"cord\":\{\"good\":\"pineapple\",\"count\":{runner + 2}}}",
-  )
-  .join(",")
+const full_rafter = List.filled_by(7, runner => hung_text(runner, "pineapple", runner + 2))
 
 test "an eighth cord moves the others along the rafter, and Begin again clears them all" {
   set_time_limit(120s)
-  tied = `{"good":"crab","count":139}`
-  tab = tab_with("\{\"errand\":111,\"felt\":[\"crab\"],\"tied\":{tied},\"rafter\":[{full_rafter}]}")
+  rest = `"errand":111,"felt":["crab"],"tied":{"good":"crab","count":139}`
+  tab = tab_with(save_with_rafter(rest, full_rafter))
   expect hung_counts(tab) == [2, 3, 4, 5, 6, 7, 8]
   hurry_until(tab, "walks down to the village")
   expect hung_counts(tab) == [3, 4, 5, 6, 7, 8, 139]
@@ -101,8 +95,7 @@ test "an eighth cord moves the others along the rafter, and Begin again clears t
   expect (labels[0], labels[5], labels[6])
     == ("Kusi's pineapples", "Katari's pineapples", "Waman's crabs")
 
-  tab.click("Begin again")
-  tab.click("Forget it all")
+  begin_again(tab)
   for _ in 0..2 {
     expect hung_counts(tab) == [] and not is_available(tab, "Tie a cord")
     tab.reload()
@@ -111,7 +104,7 @@ test "an eighth cord moves the others along the rafter, and Begin again clears t
 
 test "with a full rafter and a cord to tie, nothing breaks under random clicks and reloads" {
   set_time_limit(120s)
-  tab_with("\{\"errand\":111,\"felt\":[\"crab\"],\"rafter\":[{full_rafter}]}").run_random_steps(40)
+  tab_with(save_with_rafter(`"errand":111,"felt":["crab"]`, full_rafter)).run_random_steps(40)
 }
 
 // Touches a cord on the rafter, and waits until its count has just ended.
@@ -151,14 +144,10 @@ test "Kusi tries Waman's llamas first, and then keeps to his own guinea pigs" {
   }
 }
 
-fn hung_text(generation: Int, good: Str, count: Int) -> Text {
-  "\{\"generation\":{generation},\"cord\":\{\"good\":\"{good}\",\"count\":{count}}}"
-}
-
 test "Mayta tries Waman's jaguars and Kusi's macaws, both over his own reeds" {
   set_time_limit(120s)
-  rafter = "{hung_text(0, "jaguar", 7)},{hung_text(1, "macaw", 23)}"
-  tab = tab_with("\{\"errand\":28,\"rafter\":[{rafter}]}")
+  rafter = [hung_text(0, "jaguar", 7), hung_text(1, "macaw", 23)]
+  tab = tab_with(save_with_rafter(`"errand":28`, rafter))
   feel_to_end(tab, "Feel Waman's cord of jaguars")
   wait(3s)
   expect words(tab)
@@ -176,7 +165,7 @@ test "Mayta tries Waman's jaguars and Kusi's macaws, both over his own reeds" {
 
 test "Sinchi guesses as Waman did, so he has nothing to try" {
   set_time_limit(120s)
-  tab = tab_with("\{\"errand\":42,\"rafter\":[{hung_text(0, "fish", 40)}]}")
+  tab = tab_with(save_with_rafter(`"errand":42`, [hung_text(0, "fish", 40)]))
   feel_to_end(tab, feel_fish)
   wait(3s)
   news = "Sinchi pictures what Waman tied, in his own way."
@@ -196,8 +185,8 @@ test "Kusi tries the guess that Waman had before he was given a real fish" {
   hurry_until(tab, "That was Waman's last bundle.")
   hurry_until(tab, "He gets his breath back")
   tab.click("Pause")
-  wall = tab.texts(css(".wall li"))
-  expect wall.size == 1 and wall[0].contains("an elderly macaw")
+  keepsakes = wall(tab)
+  expect keepsakes.size == 1 and keepsakes[0].contains("an elderly macaw")
 
   feel_to_end(tab, feel_fish)
   wait(3s)
@@ -205,7 +194,7 @@ test "Kusi tries the guess that Waman had before he was given a real fish" {
   wait(5s)
   expect_guinea_pigs(tab, "5 fish")
   for _ in 0..2 {
-    expect tab.texts(css(".wall li")) == wall and hung_counts(tab) == [5]
+    expect wall(tab) == keepsakes and hung_counts(tab) == [5]
     tab.reload()
   }
 }

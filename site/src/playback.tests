@@ -1,16 +1,20 @@
 import test_tabs { BrowserTab, TabStorageArea, becomes_true, css, wait }
-import ./helpers { count_shown, hung_counts, hurry_until, is_inside, offered, road, tab_with }
+import ./helpers {
+  count_shown, hung_counts, hung_text, hurry_until, is_inside, offered, road, save_with_rafter,
+  tab_with, wall,
+}
 
 with test_tabs
 
 const left_out = "Part of the save couldn't be read, and was left out. The rest was kept."
 const started_over = "The save couldn't be read, so the story starts from the beginning."
 
-const with_horses = `{"errand":28,"keepsakes":[{"good":"fish"}],"rafter":[{"generation":0,"cord":{"good":"fish","count":23}},{"generation":1,"cord":{"good":"horse","count":5}}]}`
+const with_horses = save_with_rafter(`"errand":28,"keepsakes":[{"good":"fish"}]`, [
+  hung_text(0, "fish", 23), hung_text(1, "horse", 5),
+])
 
 fn notices(tab: BrowserTab) -> List<Text> { tab.texts(css(".toast span")) }
 fn runner(tab: BrowserTab) -> Text { tab.texts(css(".dateline"))[0].cut('.').0 }
-fn wall(tab: BrowserTab) -> List<Text> { tab.texts(css(".wall li")) }
 
 fn expect_all_but_the_horses(tab: BrowserTab) {
   expect runner(tab) == "Mayta, aged 16" and wall(tab) == ["a dried fish"]
@@ -161,9 +165,9 @@ test "the story goes on from errand 1,000,000,000, and a reload says that it's p
 
 test "nothing breaks under random clicks in a life that can be read, but that no play could make" {
   set_time_limit(120s)
-  unborn = `{"generation":72057594037927936,"cord":{"good":"cup","count":140}}`
-  unknown = `"felt":["fish","fish"],"tied":{"good":"crab","count":9}`
-  tab = tab_with("\{\"errand\":13,{unknown},\"rafter\":[{unborn},{unborn}]}")
+  unborn = hung_text(72_057_594_037_927_936, "cup", 140)
+  rest = `"errand":13,"felt":["fish","fish"],"tied":{"good":"crab","count":9}`
+  tab = tab_with(save_with_rafter(rest, [unborn, unborn]))
   expect hung_counts(tab) == [140, 140] and notices(tab) == []
   tab.click("Tie a cord")
   expect count_shown(tab) == "9 crabs"

@@ -1,5 +1,8 @@
-import test_tabs { BoundingBox, BrowserTab, becomes_true, css, wait }
-import ./helpers { count_shown, herd_size, hurry_until, is_inside, is_wool_at, tab_with }
+import test_tabs { BoundingBox, BrowserTab, css, wait }
+import ./helpers {
+  count_shown, herd_size, hung_text, hurry_until, is_inside, is_wool_at, save_with_rafter, tab_with,
+  wall,
+}
 
 with test_tabs
 
@@ -90,7 +93,7 @@ test "a phone shows all 32 pineapples and their cord together, with no scrolling
   tab.tap("Feel the cord of pineapples")
   wait(6s)
   expect pass_and_cords(tab) == untouched and cut_off(tab, width, height) == []
-  expect tab.texts(css("#count h2")) == ["32 pineapples"]
+  expect count_shown(tab) == "32 pineapples"
 
   expect herd_size(tab) == 32
 
@@ -129,8 +132,7 @@ test "either way up, a phone shows every bundle's cords, fit for a finger and pl
 test "either way up, a phone has room for the longest news, beside the pictures and the buttons" {
   set_time_limit(120s)
   tab = tab_on(13, 360, 640)
-  tab.click("Hurry to the next visitor")
-  expect becomes_true(30s, () => tab.has_text(css(".news"), "walks down to the village"))
+  hurry_until(tab, "walks down to the village")
   for (width, height) in phones {
     tab.resize(width, height)
     parts = tab.bounding_boxes(css("h1, .dateline, header button, #pass, #close-up, .news"))
@@ -203,7 +205,7 @@ test "a tap on the end of the royal litters brings the toy litter" {
   wait(8s)
   expect tab.has_text(css(".news"), "leaves him a toy litter")
   tab.reload()
-  expect tab.texts(css(".wall li")) == ["a toy litter"]
+  expect wall(tab) == ["a toy litter"]
 }
 
 // `point_at` fails the test if anything else would get a touch at that point.
@@ -241,11 +243,8 @@ test "in any window, a touch anywhere on a bundle's cord or on its name reaches 
 
 test "in any window, a hung cord's name is within its own button, and is clear when it's in hand" {
   set_time_limit(120s)
-  rafter = ["cotton", "pineapple", "litter"].map(
-    good => "\{\"generation\":0,\"cord\":\{\"good\":\"{good}\",\"count\":5}}"
-  )
-
-  tab = tab_with("\{\"errand\":14,\"rafter\":[{rafter.join(",")}]}")
+  rafter = ["cotton", "pineapple", "litter"].map(good => hung_text(0, good, 5))
+  tab = tab_with(save_with_rafter(`"errand":14`, rafter))
   tab.click("Feel Waman's cord of cotton plants")
   for (width, height) in phones_to_desks {
     tab.resize(width, height)
