@@ -1,13 +1,11 @@
 import test_tabs { BrowserTab, becomes_true, css, wait }
 import ./helpers {
   begin_again, blank_tab, click_times, count_shown, herd_size, hurry, hurry_until, is_wool_at,
-  tab_with, tab_with_first_bundle, wall,
+  tab_with, tab_with_first_bundle, wall, with_fish,
 }
 import ./rules/cues { Cue }
 
 with test_tabs
-
-const with_fish = `{"errand":5,"keepsakes":[{"good":"fish"}]}`
 
 test "touching the fish cord gathers ten clouds for each knot, until there are forty" {
   set_time_limit(120s)
@@ -84,63 +82,6 @@ test "a trumpet comes first, and there's no cord to feel until the bundle arrive
   expect tab.texts(css(".cords span")) == ["fish", "rafts", "crabs"]
 }
 
-test "while the pass is paused he keeps the bundle, and its cords can still be counted" {
-  set_time_limit(120s)
-  tab = tab_with_first_bundle()
-  tab.click("Pause")
-  tab.click("Feel the cord of crabs")
-  wait(60s)
-  expect count_shown(tab) == "126 crabs"
-  expect tab.texts(css(".dateline")) == ["Waman, aged 16. Dawn at sowing time."]
-  tab.click("Pause")
-  wait(8s)
-  expect tab.texts(css(".dateline")) == ["Waman, aged 16. Day at sowing time."]
-}
-
-test "paused at the far hut, he keeps the bundle after his count, until Pause is let go" {
-  set_time_limit(120s)
-  tab = blank_tab()
-  tab.visit("/")
-  expect becomes_true(5s, () => tab.has_text(css(".news"), "He runs with a bundle"))
-  wait(27s)
-  tab.click("Feel the cord of crabs")
-  wait(3s)
-  expect count_shown(tab).ends_with("…")
-  tab.click("Pause")
-  wait(20s)
-  expect count_shown(tab) == "126 crabs"
-  expect tab.texts(css(".cords span")) == ["fish", "rafts", "crabs"]
-  tab.click("Feel the cord of rafts")
-  wait(4s)
-  expect count_shown(tab) == "3 rafts"
-  tab.click("Pause")
-  wait(1s)
-  expect tab.has_text(css(".news"), "The bundle goes on without him.")
-}
-
-test "someone who asks for less motion gets a still pass, with a bundle to feel" {
-  tab = blank_tab()
-  tab.set_reduced_motion(true)
-  tab.visit("/")
-  expect tab.attribute("Pause", "aria-pressed") == "true"
-  tab.click("Feel the cord of rafts")
-  wait(4s)
-  expect count_shown(tab) == "3 rafts"
-}
-
-test "hurrying stops at a touch, or when a visitor comes" {
-  set_time_limit(120s)
-  tab = tab_with_first_bundle()
-  tab.click(hurry)
-  expect tab.attribute(hurry, "aria-pressed") == "true"
-  tab.click("Feel the cord of rafts")
-  expect tab.attribute(hurry, "aria-pressed") == "false"
-  tab.click(hurry)
-  expect becomes_true(20s, () => tab.has_text(css(".news"), "for once isn't running"))
-  expect tab.attribute(hurry, "aria-pressed") == "false"
-  expect tab.texts(css(".dateline")) == ["Waman, aged 19. Day in the rains."]
-}
-
 test "a traveler's fish corrects the sky, and it's still corrected after a reload" {
   set_time_limit(120s)
   tab = tab_with(`{"errand": 4}`)
@@ -160,45 +101,6 @@ test "a traveler's fish corrects the sky, and it's still corrected after a reloa
   expect is_wool_at(tab, "#pass", 123, 232)
 }
 
-test "an errand, a gift, a farewell and a fresh start each outlast a browser that's killed" {
-  set_time_limit(120s)
-  (errand, news, runner, keepsakes) = each(
-    (3, some("He gets his breath back"), "Waman, aged 28.", ""),
-    (4, some("leaves him a dried fish"), "Waman, aged 31.", "a dried fish"),
-    (13, some("walks down to the village"), "Kusi, aged 16.", ""),
-    (15, none, "Waman, aged 16.", ""),
-  )
-
-  tab = tab_with("\{\"errand\": {errand}}")
-  on_disk = tab.stored(:local, "life")
-  if news is some(words) { hurry_until(tab, words) } else { begin_again(tab) }
-
-  // A test can't kill the browser, so it does what that would: undoes the last minute of :local.
-  for key in tab.stored_keys(:local) { tab.store(:local, key, none, is_heard: false) }
-  tab.store(:local, "life", on_disk, is_heard: false)
-  tab.close()
-
-  reopened = blank_tab()
-  reopened.visit("/")
-  expect reopened.has_text(css(".dateline"), runner)
-  expect wall(reopened).join(", ") == keepsakes
-}
-
-test "a life that an earlier version saved goes on, until it's forgotten" {
-  set_time_limit(120s)
-  tab = blank_tab()
-  tab.store(:local, "life", with_fish)
-  tab.visit("/")
-  expect tab.has_text(css(".dateline"), "Waman, aged 31.")
-  hurry_until(tab, "He gets his breath back")
-  tab.reload()
-  expect tab.has_text(css(".dateline"), "Waman, aged 34.")
-  expect wall(tab) == ["a dried fish"]
-
-  begin_again(tab)
-  expect tab.stored(:local, "life") == `{"errand":0,"keepsakes":[],"felt":[],"rafter":[]}`
-}
-
 test "after his last errand, a younger runner makes something else of the same count" {
   set_time_limit(120s)
   tab = tab_with(`{"errand": 13}`)
@@ -209,102 +111,6 @@ test "after his last errand, a younger runner makes something else of the same c
   expect tab.has_text(css(".dateline"), "Kusi, aged 16.")
   expect count_shown(tab) == count
   expect tab.texts(css("#count li")) == ["a guinea pig", "his rope"]
-}
-
-test "a second tab that's running behind takes up the gift, and doesn't save over it" {
-  set_time_limit(120s)
-  tab = tab_with(`{"errand": 4}`)
-  other = blank_tab()
-  other.visit("/")
-  hurry_until(tab, "leaves him a dried fish")
-  hurry_until(other, "He gets his breath back")
-  tab.reload()
-  expect tab.has_text(css(".dateline"), "aged 34.")
-  for either in [tab, other] { expect wall(either) == ["a dried fish"] }
-}
-
-test "a tab that never heard of another's gift takes it up, and doesn't save over it" {
-  set_time_limit(120s)
-
-  // The first thing that it has to save is a new memory, or else the end of its errand.
-  tab = tab_with(each(`{"errand": 3}`, `{"errand": 3, "felt": ["lord"]}`))
-  tab.store(:unsent, "life", with_fish, is_heard: false)
-  tab.click(hurry)
-  expect becomes_true(30s, () => not tab.has_text(css(".dateline"), "aged 25."))
-  expect tab.stored(:unsent, "life") == with_fish
-  expect wall(tab) == ["a dried fish"]
-  expect tab.has_text(css(".dateline"), "aged 31.")
-}
-
-test "when two tabs are given different gifts at once, the one that was saved first stays" {
-  set_time_limit(120s)
-  (first, second) = (tab_with(`{"errand": 4}`), tab_with(`{"errand": 4}`))
-  wait(4s)
-  first.click("Feel the cord of fish")
-  second.click("Feel the cord of crabs")
-  for tab in [first, second] { tab.click(hurry) }
-  expect becomes_true(30s, () => [first, second].any(tab => tab.count(css(".wall li")) == 1))
-  gifts = wall(first) + wall(second)
-  wait(1s)
-  first.reload()
-  for tab in [first, second] { expect gifts.all(gift => wall(tab) == [gift]) }
-}
-
-test "a new memory is saved at once, and doesn't send another tab back to its trumpet" {
-  set_time_limit(120s)
-  (tab, other) = (tab_with_first_bundle(), tab_with_first_bundle())
-  click_times(tab, "Feel the cord of rafts", 5)
-  expect tab.stored(:unsent, "life") == `{"errand":0,"keepsakes":[],"felt":["raft"],"rafter":[]}`
-  wait(1s)
-  expect other.has_text(css(".news"), "He runs with a bundle")
-
-  begin_again(tab)
-  wait(1s)
-  expect other.has_text(css(".news"), "A shell trumpet!")
-}
-
-test "a tab that never heard of another's memory keeps both that and its own gift" {
-  set_time_limit(120s)
-  tab = tab_with(`{"errand": 4}`)
-  hurry_until(tab, "for once isn't running")
-  tab.store(:unsent, "life", `{"errand":4,"felt":["fish","crab"]}`, is_heard: false)
-  wait(8s)
-  expect tab.has_text(css(".news"), "leaves him a dried fish")
-  expect tab.stored(:unsent, "life")
-    == `{"errand":5,"keepsakes":[{"good":"fish"}],"felt":["fish","crab"],"rafter":[]}`
-}
-
-test "the story goes on, with its gifts, until the browser has room to save it" {
-  set_time_limit(120s)
-  tab = tab_with(`{"errand": 4}`)
-  tab.set_storage_full(true)
-  hurry_until(tab, "leaves him a dried fish")
-  tab.click(hurry)
-  expect becomes_true(30s, () => tab.has_text(css(".dateline"), "aged 34."))
-  expect wall(tab) == ["a dried fish"]
-
-  tab.set_storage_full(false)
-  expect becomes_true(30s, () => tab.has_text(css(".dateline"), "aged 37."))
-  expect tab.stored(:unsent, "life")
-    == `{"errand":7,"keepsakes":[{"good":"fish"}],"felt":["fish","monkey","cotton"],"rafter":[]}`
-}
-
-test "beginning again has to be confirmed, and outlasts a reload" {
-  tab = tab_with(`{"errand": 15}`)
-  tab.click("Begin again")
-  tab.click("Cancel")
-  expect tab.has_text(css(".dateline"), "Kusi, aged 19.")
-  begin_again(tab)
-  expect tab.has_text(css(".dateline"), "Waman, aged 16.")
-  tab.reload()
-  expect tab.has_text(css(".dateline"), "Waman, aged 16.")
-}
-
-test "the first errand is saved, even over a save that can't be read" {
-  set_time_limit(120s)
-  tab = tab_with(each(none, some("knots")))
-  hurry_until(tab, "He gets his breath back")
-  expect tab.stored(:unsent, "life") == `{"errand":1,"keepsakes":[],"felt":["fish"],"rafter":[]}`
 }
 
 test "it fits a phone, with cords that are wide enough for a finger" {

@@ -4,6 +4,9 @@ with test_tabs
 
 pub const hurry = "Hurry to the next visitor"
 
+// Waman at 31, with a dried fish on his wall.
+pub const with_fish = `{"errand":5,"keepsakes":[{"good":"fish"}]}`
+
 pub fn blank_tab(width: Int = 1280, height: Int = 800) -> BrowserTab {
   tab = open_blank_tab()
   tab.resize(width, height)
@@ -75,8 +78,8 @@ pub fn is_wool_at(tab: BrowserTab, canvas: Str, x: Int, y: Int) -> Bool {
   canvas_in(tab, canvas).at(x, y) == wool
 }
 
-// A cloud is white at one of these, from the middle of its patch of sky, however it has drifted. The
-// lower ones are beneath a plain cloud, and are for a figure that's dark in the middle.
+// A cloud is white at one of these, from the middle of its patch of sky, however it has drifted.
+// The lower ones are beneath a plain cloud, and are for a figure that's dark in the middle.
 const probes = [(-3, 0), (4, 0), (-3, 4), (0, 4), (4, 4)]
 
 // Looks at each patch of sky that a herd can have. Its rows of ten are centered in the sky.
@@ -135,6 +138,7 @@ pub fn is_available(tab: BrowserTab, control: Str) -> Bool {
   tab.attribute(control, "aria-disabled") != "true"
 }
 
+pub fn runner(tab: BrowserTab) -> Text { tab.texts(css(".dateline"))[0].cut('.').0 }
 pub fn wall(tab: BrowserTab) -> List<Text> { tab.texts(css(".wall li")) }
 pub fn offered(tab: BrowserTab) -> List<Text> { tab.texts(css("option")) }
 pub fn count_shown(tab: BrowserTab) -> Text { tab.texts(css("#count h2")).join("") }

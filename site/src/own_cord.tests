@@ -141,53 +141,3 @@ test "a cord can be tied by keyboard, which keeps its place" {
   for key in ["tab", "enter"] { tab.press(key) }
   expect tab.is_focused("Tie a cord")
 }
-
-const five_jaguars =
-  `{"errand":2,"keepsakes":[{"good":"jaguar"}],"tied":{"good":"jaguar","count":5}}`
-
-test "two tabs tie the same cord, and neither one's runner loses his place" {
-  set_time_limit(120s)
-  (first, second) = (tab_with(five_jaguars), tab_with(five_jaguars))
-  first.click("Tie a cord")
-  wait(19s)
-  second.click("Pause")
-  wait(1s)
-  (spot, words) = (road(second), second.texts(css(".dateline, .news")))
-  first.click("Tie a ten")
-  wait(1s)
-  expect (road(second), second.texts(css(".dateline, .news"))) == (spot, words)
-  second.click("Tie a cord")
-  expect count_shown(second) == "15 jaguars"
-
-  for tab in [second, first, second] { tab.click("Tie a one") }
-  wait(1s)
-  for tab in [first, second] {
-    expect (count_shown(tab), knots_shown(tab)) == ("18 jaguars", [0, 1, 8])
-  }
-}
-
-test "a tab that never heard of another's knot or errand adds its own knot to them" {
-  set_time_limit(120s)
-  (errand, age) = each((2, 22), (3, 25))
-  tab = tab_with(five_jaguars)
-  tab.click("Tie a cord")
-  tab.store(
-    :unsent,
-    "life",
-    five_jaguars.replace("2", "{errand}").replace("5", "15"),
-    is_heard: false,
-  )
-  tab.click("Tie a one")
-  expect count_shown(tab) == "16 jaguars" and tab.has_text(css(".dateline"), "aged {age}.")
-}
-
-test "his cord stays out when another tab ends an errand, but not after a farewell or a new start" {
-  set_time_limit(120s)
-  tab = tab_with(five_jaguars)
-  tab.click("Pause")
-  tab.click("Tie a cord")
-  tab.store(:unsent, "life", five_jaguars.replace("2", "3"))
-  expect count_shown(tab) == "5 jaguars" and tab.has_text(css(".dateline"), "aged 25.")
-  tab.store(:unsent, "life", each(`{"errand":14,"keepsakes":[{"good":"jaguar"}]}`, `{}`))
-  expect count_shown(tab) == "" and tab.has_text(css(".news"), "He runs with a bundle")
-}
