@@ -1,7 +1,7 @@
 import test_tabs { BrowserTab, becomes_true, css, wait }
 import ./helpers {
   begin_again, blank_tab, click_times, count_shown, herd_size, hurry, hurry_until, is_wool_at,
-  tab_with, tab_with_first_bundle, wall, with_fish,
+  runner, tab_with, tab_with_first_bundle, wall, with_fish,
 }
 import ./rules/cues { Cue }
 
@@ -111,6 +111,19 @@ test "after his last errand, a younger runner makes something else of the same c
   expect tab.has_text(css(".dateline"), "Kusi, aged 16.")
   expect count_shown(tab) == count
   expect tab.texts(css("#count li")) == ["a guinea pig", "his rope"]
+}
+
+test "the boy is handed the real monkey, and has to guess at the forest again" {
+  set_time_limit(120s)
+  tab = tab_with(`{"errand":13,"keepsakes":[{"place":"forest"},{"good":"monkey"}]}`)
+  captions = css(".thoughts h2, .ingredients li")
+  hurry_until(tab, "That was Waman's last bundle.")
+  expect tab.texts(captions)
+    == ["44 monkeys", "an orphaned monkey", "from the forest", "a palm seedling"]
+  wait(10s)
+  expect runner(tab) == "Kusi, aged 16" and wall(tab) == ["an orphaned monkey"]
+  expect tab.texts(captions)
+    == ["44 monkeys", "an orphaned monkey", "from the forest", "a spindle", "a ball of yarn"]
 }
 
 test "it fits a phone, with cords that are wide enough for a finger" {

@@ -139,9 +139,17 @@ pub fn is_available(tab: BrowserTab, control: Str) -> Bool {
 }
 
 pub fn runner(tab: BrowserTab) -> Text { tab.texts(css(".dateline"))[0].cut('.').0 }
+pub fn is_paused(tab: BrowserTab) -> Bool { tab.attribute("Pause", "aria-pressed") == "true" }
+pub fn notices(tab: BrowserTab) -> List<Text> { tab.texts(css(".toast span")) }
 pub fn wall(tab: BrowserTab) -> List<Text> { tab.texts(css(".wall li")) }
 pub fn offered(tab: BrowserTab) -> List<Text> { tab.texts(css("option")) }
 pub fn count_shown(tab: BrowserTab) -> Text { tab.texts(css("#count h2")).join("") }
+
+// Touches a cord on the rafter, and waits until its count has just ended.
+pub fn feel_to_end(tab: BrowserTab, cord: Str) {
+  tab.click(cord)
+  expect becomes_true(10s, () => not count_shown(tab).ends_with("…"))
+}
 
 pub fn click_times(tab: BrowserTab, control: Str, times: Int) {
   for _ in 0..times { tab.click(control) }

@@ -1,7 +1,8 @@
 import test_tabs { BrowserTab, becomes_true, css, wait }
 import ./helpers {
-  begin_again, click_times, count_shown, herd_size, hung_counts, hung_text, hurry, hurry_until,
-  is_available, is_inside, knots_shown, offered, road, save_with_rafter, tab_with, wall,
+  begin_again, click_times, count_shown, feel_to_end, herd_size, hung_counts, hung_text, hurry,
+  hurry_until, is_available, is_inside, is_paused, knots_shown, notices, offered, road, runner,
+  save_with_rafter, tab_with, wall,
 }
 
 with test_tabs
@@ -105,12 +106,6 @@ test "an eighth cord moves the others along the rafter, and Begin again clears t
 test "with a full rafter and a cord to tie, nothing breaks under random clicks and reloads" {
   set_time_limit(120s)
   tab_with(save_with_rafter(`"errand":111,"felt":["crab"]`, full_rafter)).run_random_steps(40)
-}
-
-// Touches a cord on the rafter, and waits until its count has just ended.
-fn feel_to_end(tab: BrowserTab, cord: Str) {
-  tab.click(cord)
-  expect becomes_true(10s, () => not count_shown(tab).ends_with("…"))
 }
 
 // Returns the news, the count, its pieces, and the pieces of its place.
@@ -248,7 +243,7 @@ test "his own cord skips the old guess, and a try leaves the paused pass where i
   tab.click("Put it away")
   wait(2s)
   expect (road(tab), tab.texts(css(".dateline"))) == (spot, hour)
-  expect tab.attribute("Pause", "aria-pressed") == "true"
+  expect is_paused(tab)
 }
 
 test "on a phone, the pass, the news and the cord stay in view and keep still through a try" {
@@ -264,4 +259,46 @@ test "on a phone, the pass, the news and the cord stay in view and keep still th
   wait(5s)
   expect_guinea_pigs(tab, "102 fish")
   expect tab.bounding_boxes(parts) == at_first
+}
+
+test "beginning again during a try leaves Waman paused, with his first bundle and nothing else" {
+  set_time_limit(120s)
+  tab = tab_with(save_with_rafter(`"errand":14`, [hung_text(0, "fish", 5)]))
+  tab.click("Pause")
+  feel_to_end(tab, feel_fish)
+  expect_llamas(tab, "5 fish")
+  begin_again(tab)
+  expect runner(tab) == "Waman, aged 16" and is_paused(tab) and notices(tab) == []
+  expect ["fish", "rafts", "crabs"].all(things => is_available(tab, "Feel the cord of {things}"))
+  expect not tab.is_visible("Put it away") and not is_available(tab, "Tie a cord")
+  expect hung_counts(tab) == []
+}
+
+test "a lone one hangs as a figure of eight, so 121 crabs aren't taken for 122" {
+  set_time_limit(120s)
+  rafter = [hung_text(0, "lord", 1), hung_text(1, "crab", 121), hung_text(2, "crab", 122)]
+  tab = tab_with(save_with_rafter(`"errand":42`, rafter))
+  expect hung_counts(tab) == [1, 121, 122]
+  feel_to_end(tab, "Feel Kusi's cord of crabs")
+  expect runner(tab) == "Sinchi, aged 16"
+  expect count_shown(tab) == "121 crabs" and knots_shown(tab) == [1, 2, 1]
+}
+
+test "a try during a paused rest goes back to that rest, and to the bundle's count" {
+  set_time_limit(120s)
+  tab = tab_with(save_with_rafter(`"errand":14`, [hung_text(0, "fish", 23)]))
+  hurry_until(tab, "He gets his breath back")
+  tab.click("Pause")
+  resting = words(tab)
+  expect count_shown(tab) == "29 cotton plants"
+
+  feel_to_end(tab, feel_fish)
+  wait(3s)
+  expect_llamas(tab, "23 fish")
+  expect herd_size(tab, rows: 3) == 23
+  wait(5s)
+  expect_guinea_pigs(tab, "23 fish")
+  expect herd_size(tab, rows: 3) == 23
+  tab.click("Put it away")
+  expect words(tab) == resting and is_paused(tab)
 }

@@ -1,7 +1,7 @@
 import test_tabs { BoundingBox, BrowserTab, becomes_true, css, wait }
 import ./helpers {
-  click_times, count_shown, herd_size, hurry, hurry_until, is_available, is_inside, knots_shown,
-  offered, road, tab_with,
+  click_times, count_shown, herd_size, hurry, hurry_until, is_available, is_inside, is_paused,
+  knots_shown, offered, road, tab_with,
 }
 
 with test_tabs
@@ -90,7 +90,7 @@ test "putting his cord away goes back to a paused count, which still decides the
   wait(60s)
   expect count_shown(tab) == "5 monkeys"
   tab.click("Put it away")
-  expect count_shown(tab) == "10 + 10 + 10…" and tab.attribute("Pause", "aria-pressed") == "true"
+  expect count_shown(tab) == "10 + 10 + 10…" and is_paused(tab)
   expect becomes_true(10s, () => count_shown(tab) == "83 jaguars")
   expect (road(tab), tab.texts(css(".dateline"))) == (spot, hour)
 

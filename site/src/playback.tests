@@ -1,6 +1,8 @@
 // Pause and Hurry.
 import test_tabs { becomes_true, css, wait }
-import ./helpers { blank_tab, count_shown, hurry, tab_with_first_bundle }
+import ./helpers {
+  blank_tab, count_shown, hurry, is_paused, runner, tab_with, tab_with_first_bundle, wall,
+}
 
 with test_tabs
 
@@ -42,7 +44,7 @@ test "someone who asks for less motion gets a still pass, with a bundle to feel"
   tab = blank_tab()
   tab.set_reduced_motion(true)
   tab.visit("/")
-  expect tab.attribute("Pause", "aria-pressed") == "true"
+  expect is_paused(tab)
   tab.click("Feel the cord of rafts")
   wait(4s)
   expect count_shown(tab) == "3 rafts"
@@ -59,4 +61,15 @@ test "hurrying stops at a touch, or when a visitor comes" {
   expect becomes_true(20s, () => tab.has_text(css(".news"), "for once isn't running"))
   expect tab.attribute(hurry, "aria-pressed") == "false"
   expect tab.texts(css(".dateline")) == ["Waman, aged 19. Day in the rains."]
+}
+
+test "a hurry goes past 40 if he has both of its gifts, and on to the inspector at 49" {
+  set_time_limit(120s)
+  tab = tab_with(`{"errand":8,"keepsakes":[{"good":"fish"},{"place":"sea"}]}`)
+  tab.click(hurry)
+  expect becomes_true(60s, () => tab.has_text(css(".news"), "for once isn't running"))
+  expect runner(tab) == "Waman, aged 49" and tab.attribute(hurry, "aria-pressed") == "false"
+  wait(8s)
+  expect tab.is_visible("An inspector hears what he pictures, and leaves him a small gold lord.")
+  expect wall(tab) == ["a dried fish", "a wave carved in blue stone", "a small gold lord"]
 }

@@ -1,8 +1,8 @@
 // What the browser keeps, and what's made of a save that's damaged.
 import test_tabs { BrowserTab, TabStorageArea, becomes_true, css, wait }
 import ./helpers {
-  begin_again, blank_tab, count_shown, hung_counts, hung_text, hurry, hurry_until, is_inside,
-  offered, road, runner, save_with_rafter, tab_with, wall, with_fish,
+  begin_again, blank_tab, count_shown, hung_counts, hung_text, hurry, hurry_until, is_available,
+  is_inside, notices, offered, road, runner, save_with_rafter, tab_with, wall, with_fish,
 }
 
 with test_tabs
@@ -86,8 +86,6 @@ const with_horses = save_with_rafter(`"errand":28,"keepsakes":[{"good":"fish"}]`
   hung_text(0, "fish", 23), hung_text(1, "horse", 5),
 ])
 
-fn notices(tab: BrowserTab) -> List<Text> { tab.texts(css(".toast span")) }
-
 fn expect_all_but_the_horses(tab: BrowserTab) {
   expect runner(tab) == "Mayta, aged 16" and wall(tab) == ["a dried fish"]
   expect tab.texts(css(".rafter li")) == ["Waman's fish"] and hung_counts(tab) == [23]
@@ -135,6 +133,22 @@ test "a save whose only keepsake is bad keeps its errand, and the notice outlast
   wait(20s)
   expect tab.stored(:unsent, "life") == `{"errand":2,"keepsakes":[],"felt":["cotton"],"rafter":[]}`
   expect notices(tab) == [left_out]
+}
+
+test "a dismissed notice comes back until something is saved, and a cord that was kept is hung" {
+  set_time_limit(120s)
+  tab = tab_with(`{"errand":13,"felt":["horse"],"tied":{"good":"crab","count":9}}`)
+  expect notices(tab) == [left_out] and not is_available(tab, "Tie a cord")
+  tab.click("Pause")
+  tab.click("Dismiss")
+  expect notices(tab) == []
+  tab.reload()
+  expect notices(tab) == [left_out]
+
+  hurry_until(tab, "walks down to the village")
+  tab.reload()
+  expect runner(tab) == "Kusi, aged 16" and notices(tab) == []
+  expect tab.texts(css(".rafter li")) == ["Waman's crabs"] and hung_counts(tab) == [9]
 }
 
 test "a save that can't be read starts the story from the beginning, and the page says so" {

@@ -1,7 +1,8 @@
 // Tabs that share one life.
 import test_tabs { becomes_true, css, wait }
 import ./helpers {
-  begin_again, blank_tab, click_times, count_shown, hurry, hurry_until, knots_shown, road, tab_with,
+  begin_again, blank_tab, click_times, count_shown, feel_to_end, hung_counts, hung_text, hurry,
+  hurry_until, is_available, is_paused, knots_shown, road, runner, save_with_rafter, tab_with,
   tab_with_first_bundle, wall, with_fish,
 }
 
@@ -118,4 +119,35 @@ test "his cord stays out when another tab ends an errand, but not after a farewe
   expect count_shown(tab) == "5 jaguars" and tab.has_text(css(".dateline"), "aged 25.")
   tab.store(:unsent, "life", each(`{"errand":14,"keepsakes":[{"good":"jaguar"}]}`, `{}`))
   expect count_shown(tab) == "" and tab.has_text(css(".news"), "He runs with a bundle")
+}
+
+test "a paused tab follows another tab's errand, and stays paused" {
+  set_time_limit(120s)
+  (first, second) = (tab_with(`{"errand":2}`), tab_with(`{"errand":2}`))
+  wait(4s)
+  first.click("Pause")
+  hurry_until(second, "He gets his breath back")
+  second.click("Pause")
+  expect runner(first) == "Waman, aged 25" and is_paused(first)
+  expect first.has_text(css(".news"), "He runs with a bundle from Cusco.")
+
+  words = first.screen()
+  wait(30s)
+  expect first.screen() == words
+  first.click("Feel the cord of gold cups")
+  expect becomes_true(10s, () => count_shown(first) == "29 gold cups")
+}
+
+test "another tab's farewell puts a hung cord away, and leaves it on the rafter" {
+  set_time_limit(120s)
+  save = save_with_rafter(`"errand":27`, [hung_text(0, "fish", 5)])
+  (first, second) = (tab_with(save), tab_with(save))
+  feel_to_end(first, "Feel Waman's cord of fish")
+  expect first.is_visible("Put it away")
+  hurry_until(second, "That was Kusi's last bundle.")
+  expect becomes_true(10s, () => second.has_text(css(".news"), "Kusi walks down to the village"))
+  expect runner(first) == "Mayta, aged 16"
+  expect first.is_visible("A shell trumpet! Someone is bringing word from the sea.")
+  expect not first.is_visible("Put it away") and not is_available(first, "Tie a cord")
+  expect first.texts(css(".rafter li")) == ["Waman's fish"] and hung_counts(first) == [5]
 }

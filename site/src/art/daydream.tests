@@ -202,6 +202,15 @@ fn expect_sky(scenery: Scenery, story: Story, count: Count, figure: Figure, plac
   expect not shows(sky, Picture.parse("w"))
 }
 
+test "after a farewell the sky keeps the handed-down monkeys, over the boy's own forest" {
+  (monkey, forest) = (Subject.good(:monkey), Subject.place(:forest))
+  kusi = Life { errand: 14, keepsakes: [monkey] }
+  var story = Story(Life { errand: 13, keepsakes: [forest, monkey] })
+  play_until(edit story, :heir_coming)
+  play(edit story, 10_000)
+  expect_sky(Scenery(), story, 44, imagine(kusi, monkey), imagine(kusi, forest))
+}
+
 test "at any stage, the sky follows his own cord within two seconds, over the thing's own place" {
   set_time_limit(120s)
 
@@ -268,6 +277,7 @@ test "a hung cord's count is in the sky before the change and after it, over his
     (mayta, waman, Cord { good: :jaguar, count: 7 }, waman),
     (mayta, kusi, Cord { good: :macaw, count: 23 }, kusi),
     (kusi, waman, Cord { good: :fish, count: 5 }, waman),
+    (kusi, waman, Cord { good: :fish, count: 23 }, waman),
     (kusi, waman, Cord { good: :lord, count: 1 }, waman),
     (sinchi, kusi, Cord { good: :cup, count: 140 }, kusi),
     (sinchi, waman, Cord { good: :fish, count: 40 }, sinchi),
