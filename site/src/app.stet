@@ -6,6 +6,7 @@ import ./hung_cords { HungCords }
 import ./own_cord { TakeOutOrPutAway }
 import ./playback
 import ./rules/narration
+import ./saving
 import ./stage { Stage }
 import ./wall { Wall }
 
@@ -18,7 +19,7 @@ claim never uses Storage.set except [playback.begin_again, playback.save_changes
 
 // Nor is a save written over until it has been looked at for anything that would be lost.
 claim before Storage.set {
-  playback.tell_of_any_loss called or dialog.confirm returned true
+  saving.shared_save.tell_of_any_loss called or dialog.confirm returned true
 }
 
 action ask_to_begin_again() {

@@ -1,40 +1,21 @@
 // The page's state: the story, and how fast it's going.
-import storage
-import widgets/toasts
 import ./audio
 import ./rules/bundle { Good }
 import ./rules/cues { cue_between }
-import ./rules/life { Life }
+import ./rules/life { Life, beginning }
 import ./rules/pacing { FrameMs, Pace, longest_frame_ms, play_frame }
 import ./rules/rafter { HungCord }
-import ./rules/save { life_in, read_save }
 import ./rules/story { Story }
 import ./rules/tying { Step }
+import ./saving { shared_save }
 
 // Thirty pictures a second are plenty for pixels, and spare a battery.
 const shortest_frame_ms = 28
 
-const save_key = "life"
+// Tabs follow each other, so that one which is behind can't save over a gift.
+live saved = shared_save(on.outside_change: follow_save())
 
-// Earlier versions of the page saved here. It stands in until this one has saved something, even
-// something that can't be read.
-live older_save = storage.slot(save_key, Life {}, from_text: life_in)
-var had_newer_save = Storage.get(:unsent, save_key) is not none
-
-// Only the :unsent area outlasts a crash. Tabs follow each other, so that one which is behind can't
-// save over a gift.
-live saved = storage.slot(
-  save_key,
-  if @had_newer_save { Life {} } else { @older_save.value },
-  from_text: life_in,
-  area: :unsent,
-  on.outside_change: follow_save(),
-)
-
-// The save as this tab last read or wrote it, so that no loss is told of twice.
-var known_save: Text? = none
-
-pub var story = Story(@saved.value)
+pub var story = Story(@saved.life)
 
 pub var pace = if Window.matches_media("(prefers-reduced-motion: reduce)") {
   Pace.paused
@@ -43,8 +24,8 @@ pub var pace = if Window.matches_media("(prefers-reduced-motion: reduce)") {
 }
 
 task keep_time {
-  tell_of_any_loss()
-  start(@saved.value)
+  @saved.tell_of_any_loss()
+  start(@saved.life)
 
   var last_frame = (await Window.next_frame()).floor()
   loop {
@@ -58,9 +39,10 @@ task keep_time {
 
 // Only the end of an errand, or Begin again, sends this tab back to a trumpet.
 fn follow_save() {
-  tell_of_any_loss()
-  life = @saved.value
-  if life.is_level_with(@story.life) and life != Life {} {
+  @saved.tell_of_any_loss()
+  life = @saved.life
+  has_begun_again = life == beginning
+  if life.is_level_with(@story.life) and not has_begun_again {
     @story.take_up(life)
   } else {
     earlier = @story
@@ -77,9 +59,8 @@ fn start(life: Life) {
 }
 
 pub fn begin_again() {
-  @saved.set(Life {})
-  @older_save.set(Life {})
-  start(Life {})
+  @saved.erase()
+  start(beginning)
 }
 
 fn play(ms: FrameMs) {
@@ -96,10 +77,7 @@ fn change_story(change: fn(edit Story)) {
   loop {
     earlier = @story
     change(edit @story)
-    if @story.life == earlier.life or save_changes_since(earlier.life) {
-      return sound_changes_since(earlier)
-    }
-
+    if save_changes_since(earlier.life) { return sound_changes_since(earlier) }
     @story = earlier
     follow_save()
   }
@@ -107,37 +85,7 @@ fn change_story(change: fn(edit Story)) {
 
 // Returns false if it would have saved over something newer.
 fn save_changes_since(earlier: Life) -> Bool {
-  tell_of_any_loss()
-  later = @story.life
-  @saved.change(newest => if newest == earlier { newest = copy later })
-  if @saved.value != later { return false }
-  @known_save = saved_text()
-  true
-}
-
-fn saved_text() -> Text? {
-  Storage.get(:unsent, save_key) else Storage.get(:local, save_key)
-}
-
-// A slot gives only what was kept, so this looks at the text itself.
-pub fn tell_of_any_loss() {
-  text = saved_text() else return
-  if @known_save == text { return }
-  @known_save = text
-  match (read_save(text)?.is_whole, @saved.value == Life {}) {
-    (some(true), _) => {}
-    (some(false), _) =>
-      tell("Part of the save couldn't be read, and was left out. The rest was kept.")
-    (none, true) => tell("The save couldn't be read, so the story starts from the beginning.")
-    (none, false) =>
-      tell("The save couldn't be read, so the story goes on from where this tab was.")
-  }
-}
-
-action tell(notice: Text) {
-  skip if running for notice
-
-  _ = await toasts.show_with_button(notice, "Dismiss", kind: :warning, duration: 0s)
+  @story.life == earlier or @saved.replace(earlier, @story.life)
 }
 
 fn sound_changes_since(earlier: Story) {

@@ -28,6 +28,9 @@ pub data Life {
 
 Life is Json
 
+// Waman at 16, before anything has happened.
+pub const beginning = Life {}
+
 pub fn name_of(generation: Size) -> Text { names[generation % names.size] }
 
 pub fn Life.generation(self) -> Size { @errand / errands_per_life }
