@@ -49,7 +49,7 @@ h1 { color: var(--maize); font-size: 1.5rem; font-weight: 400 }
   touch-action: manipulation;
   user-select: none;
 }
-#lone-cord { grid-column: 2 }
+#cord-out { grid-column: 2 }
 .cords button:has(span) { cursor: pointer }
 
 /* A name can be wider than its button, so it lies above the others to get its own touches. */
@@ -61,7 +61,7 @@ h1 { color: var(--maize); font-size: 1.5rem; font-weight: 400 }
 
 /* An outline ends with its cord, since a name can be wider than the button. */
 .outline { position: absolute; inset: 0 0 17% }
-#lone-cord .outline { bottom: 12% }
+#cord-out .outline { bottom: 12% }
 .cords button:has(span):hover .outline { outline: 2px dotted var(--sky); outline-offset: -2px }
 .cords button:focus-visible .outline { outline: 2px solid var(--wool); outline-offset: -2px }
 
@@ -103,8 +103,8 @@ h2 { color: var(--maize); font-size: 1.6rem; font-weight: 400 }
 .toasts .toast-dismiss { display: none }
 
 /* These buttons sit at the end of the news, under the close-up. */
-.in-hand { float: right; flex-wrap: nowrap; gap: 2px; width: calc(100% * 128 / 608); height: 2.75rem; background: var(--night) }
-.in-hand button { flex: 1; min-width: 0; height: 100%; color: var(--maize); line-height: 1; white-space: normal }
+.cord-out-controls { float: right; flex-wrap: nowrap; gap: 2px; width: calc(100% * 128 / 608); height: 2.75rem; background: var(--night) }
+.cord-out-controls button { flex: 1; min-width: 0; height: 100%; color: var(--maize); line-height: 1; white-space: normal }
 
 /* The rows are level with the hundreds, the tens and the ones in src/art/khipu.stet. */
 #own-cord { position: absolute; inset: 0 }
@@ -178,7 +178,7 @@ main > footer { display: flex; flex-wrap: wrap; align-items: center; justify-con
   .dateline { flex-basis: 100% }
   .pass { grid-column: 1 / -1 }
   .close-up { grid-area: 3 / 1 / 6; margin-top: 2px }
-  .in-hand { grid-area: 3 / 2; width: auto }
+  .cord-out-controls { grid-area: 3 / 2; width: auto }
   .news { grid-area: 4 / 2; padding-block: .35rem; min-height: calc(4lh + .7rem) }
   .thoughts { grid-area: 5 / 2; grid-template-columns: minmax(0, 1fr) }
 }
@@ -195,7 +195,7 @@ main > footer { display: flex; flex-wrap: wrap; align-items: center; justify-con
   .dateline { flex-basis: 0; max-height: 2lh; line-height: 1.15; white-space: normal }
   .pass { grid-area: 2 / 2 }
   .close-up { grid-area: 2 / 3 / 4; margin-top: 0 }
-  .in-hand { grid-area: 3 / 2; justify-self: end; width: 7rem; height: 2.5rem }
+  .cord-out-controls { grid-area: 3 / 2; justify-self: end; width: 7rem; height: 2.5rem }
   .news { grid-area: 3 / 2; align-content: center; min-height: 0; margin-right: calc(7rem + 2px); padding-block: 0; line-height: 1.25 }
   .thoughts { grid-area: 4 / 1 / auto / -1; grid-template-columns: 1fr 1fr }
 }

@@ -60,19 +60,19 @@ view Page() {
 }
 
 view Controls() {
-  live is_stopped = playback.story.interlude is not none
+  live has_cord_out = playback.story.cord_out is not none
 
   <div class="controls">
     <button
       aria-pressed={playback.pace == :paused}
-      aria-disabled={@is_stopped}
+      aria-disabled={@has_cord_out}
       on.click={playback.toggle(:paused)}
     >
       "Pause"
     </button>
     <button
       aria-pressed={playback.pace == :hurried}
-      aria-disabled={@is_stopped}
+      aria-disabled={@has_cord_out}
       on.click={playback.toggle(:hurried)}
     >
       "Hurry to the next visitor"

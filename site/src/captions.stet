@@ -8,7 +8,7 @@ import ./rules/vision { change_in }
 
 pub view Captions() {
   <p class="news" role="status">{narration.news(playback.story)}</p>
-  <div class="thoughts" aria-live="polite" aria-busy={playback.story.is_thumb_moving()}>
+  <div class="thoughts" aria-live="polite" aria-busy={playback.story.is_counting_cord_on_show()}>
     if playback.story.reading_on_show() is some(reading) {
       <section id="count">
         <h2>{narration.headline(reading)}</h2>

@@ -21,9 +21,9 @@ pub view HungCords(rafter: [HungCord]) {
 
 view Hung(hung: HungCord) {
   fn feel() {
-    if not playback.story.is_free() { return }
+    if not playback.story.can_have_cord_out() { return }
     playback.touch_hung(hung)
-    Window.focus("lone-cord")
+    Window.focus("cord-out")
     Window.scroll_into_view("pass")
   }
 
@@ -32,7 +32,7 @@ view Hung(hung: HungCord) {
 
   <button
     aria-label="Feel {name}'s cord of {things}"
-    aria-disabled={not playback.story.is_free()}
+    aria-disabled={not playback.story.can_have_cord_out()}
     on.click={feel()}
   >
     // A drawing keeps its first picture, so it needs a new key when another cord takes this place.

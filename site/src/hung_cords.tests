@@ -56,7 +56,7 @@ test "touching a hung cord brings it and the whole pass into view" {
   tab.focus("Begin again")
   expect tab.bounding_box(css("#pass")).y < -200.0
   tab.click(feel_fish)
-  for box in tab.bounding_boxes(css("#pass, #close-up, .news, .in-hand button")) {
+  for box in tab.bounding_boxes(css("#pass, #close-up, .news, .cord-out-controls button")) {
     expect is_inside(box, width, height) and min(box.width, box.height) >= 40.0
   }
 }
@@ -250,7 +250,7 @@ test "on a phone, the pass, the news and the cord stay in view and keep still th
   set_time_limit(120s)
   (width, height) = each((360, 640), (844, 390))
   tab = tab_with(with_fish_hung, width: width, height: height)
-  parts = css("#pass, .news, #close-up, #lone-cord, .in-hand button")
+  parts = css("#pass, .news, #close-up, #cord-out, .cord-out-controls button")
   feel_to_end(tab, feel_fish)
   wait(3s)
   expect_llamas(tab, "102 fish")

@@ -16,13 +16,13 @@ pub view TakeOutOrPutAway() {
     Window.focus("take-out")
   }
 
-  <div class="controls in-hand">
-    if playback.story.interlude is not some(:tying(_)) {
+  <div class="controls cord-out-controls">
+    if playback.story.cord_out is not some(:tying(_)) {
       <button id="take-out" aria-disabled={not playback.story.can_tie()} on.click={take_out()}>
         "Tie a cord"
       </button>
     }
-    if playback.story.interlude is not none { <button on.click={put_away()}>"Put it away"</button> }
+    if playback.story.cord_out is not none { <button on.click={put_away()}>"Put it away"</button> }
   </div>
 }
 

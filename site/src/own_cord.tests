@@ -7,7 +7,7 @@ import ./helpers {
 with test_tabs
 
 fn controls(tab: BrowserTab) -> List<BoundingBox> {
-  tab.bounding_boxes(css("#own-cord button, #own-cord select, .in-hand button"))
+  tab.bounding_boxes(css("#own-cord button, #own-cord select, .cord-out-controls button"))
 }
 
 fn expect_all_in_view(tab: BrowserTab, width: Int, height: Int) {

@@ -104,7 +104,7 @@ pub fn touch_hung(hung: HungCord) {
 }
 
 pub fn touch_pass() {
-  if @story.interlude is some(:feeling(feeling)) {
+  if @story.cord_out is some(:feeling(feeling)) {
     touch_hung(feeling.hung)
   } else {
     touch(@story.cord_at_hand())
@@ -125,6 +125,6 @@ fn end_hurry() {
 }
 
 pub fn toggle(chosen: Pace) {
-  if @story.interlude is not none { return }
+  if @story.cord_out is not none { return }
   @pace = if @pace == chosen { :steady } else { chosen }
 }

@@ -51,10 +51,10 @@ pub view Stage() {
         aria-label="A close view of what he has at hand"
         on.mount={await animate_close_up(element)}
       ></canvas>
-      match playback.story.interlude {
+      match playback.story.cord_out {
         none => <Cords/>
         some(:tying(_)) => <TyingControls/>
-        some(:feeling(feeling)) => <LoneCord hung={feeling.hung}/>
+        some(:feeling(feeling)) => <HungCordOut hung={feeling.hung}/>
       }
     </div>
   </div>
@@ -80,10 +80,10 @@ view Cords() {
   </div>
 }
 
-view LoneCord(hung: HungCord) {
+view HungCordOut(hung: HungCord) {
   <div class="cords">
     <button
-      id="lone-cord"
+      id="cord-out"
       aria-label="Feel the cord of {hung.cord.good.plural}"
       on.click={playback.touch_hung(hung)}
     >

@@ -241,7 +241,7 @@ test "in any window, a touch anywhere on a bundle's cord or on its name reaches 
   }
 }
 
-test "in any window, a hung cord's name is within its own button, and is clear when it's in hand" {
+test "in any window, a hung cord's name is within its own button, and is clear when it's out" {
   set_time_limit(120s)
   rafter = ["cotton", "pineapple", "litter"].map(good => hung_text(0, good, 5))
   tab = tab_with(save_with_rafter(`"errand":14`, rafter))
@@ -251,6 +251,6 @@ test "in any window, a hung cord's name is within its own button, and is clear w
     cords = tab.bounding_boxes(css(".rafter button"))
     expect cords.all(cord => cords.filter(other => other.overlaps(cord)) == [cord])
     expect not tab.overflows_horizontally(css(".rafter button"))
-    expect_nothing_over(tab, css("#lone-cord span"))
+    expect_nothing_over(tab, css("#cord-out span"))
   }
 }

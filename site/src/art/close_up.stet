@@ -32,7 +32,7 @@ table pet_of(home: Home) -> Thing {
 }
 
 fn emblem_for(story: Story) -> Picture? {
-  if story.interlude is not none { return none }
+  if story.cord_out is not none { return none }
   flame = familiar_sprite(:flame)
   match story.stage {
     :carrying | :handing_over => none

@@ -86,7 +86,7 @@ fn heights_of(knots: [Knot]) -> List<Int> {
 pub fn dye_of(generation: Size) -> Ink { tunic_of(home_of(generation)) }
 
 fn ink_of(story: Story, index: Int) -> Ink {
-  match story.interlude {
+  match story.cord_out {
     none => cord_inks[index]
     some(:tying(_)) => dye_of(story.life.generation())
     some(:feeling(feeling)) => dye_of(feeling.hung.generation)
@@ -137,7 +137,7 @@ pub fn draw_khipu(edit frame: Picture, story: Story) {
     }
   }
 
-  if story.interlude is none {
+  if story.cord_out is none {
     for index, cord in reverse story.bundle.cords { draw_cord(edit frame, story, index, cord) }
   } else if story.reading_on_show() is some(reading) {
     draw_cord(edit frame, story, middle, reading.cord)
@@ -157,9 +157,10 @@ fn draw_bare_cord(edit frame: Picture, x: Int, ink: Ink, sway_at: fn(Int) -> Int
   frame.box(x - 3, cord_top - 4, 7, 8, ink)
 }
 
-// Under a lone cord it goes a little higher, to leave room for the choice of what that counts.
+// Under a cord that's out it goes a little higher, to leave room for the choice of what that
+// counts.
 fn draw_numeral(edit frame: Picture, story: Story, x: Int, number: Int, ink: Ink) {
-  drop = if story.interlude is none { 13 } else { 8 }
+  drop = if story.cord_out is none { 13 } else { 8 }
   frame.paste_centered(numeral(number, ink).enlarged(2), x, cord_end + drop)
 }
 

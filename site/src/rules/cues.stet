@@ -21,7 +21,7 @@ pub fn cue_between(earlier: Story, later: Story) -> Cue? {
   }
 
   // His own cord's knots are tied, and not felt.
-  if later.interlude is some(:tying(_)) { return none }
+  if later.cord_out is some(:tying(_)) { return none }
   (was, now) = (try earlier.reading_on_show(), try later.reading_on_show())
   if now.felt > was.felt { return :knot(now.knots[now.felt - 1]) }
   if now.is_done and not was.is_done { :vision } else { none }

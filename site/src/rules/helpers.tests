@@ -34,6 +34,6 @@ pub fn picturing(life: Life, good: Good) -> Story {
 pub fn having_felt(life: Life, hung: HungCord) -> Story {
   var story = Story(life)
   story.touch_hung(hung)
-  while story.is_thumb_moving() { play(edit story, 100) }
+  while story.is_counting_cord_on_show() { play(edit story, 100) }
   story
 }

@@ -2,7 +2,7 @@
 import ./bundle { Cord }
 import ./calendar { lighting_at, season_at }
 import ./guesses { Figure }
-import ./interlude { Attempt, Interlude }
+import ./cord_out { Attempt, CordOut }
 import ./keepsakes { keepsake_for }
 import ./knots { max_count }
 import ./life { Life, name_of }
@@ -17,7 +17,7 @@ pub fn dateline(story: Story) -> Text {
 }
 
 pub fn news(story: Story) -> Text {
-  if story.interlude is some(interlude) { return news_during(interlude, story.life) }
+  if story.cord_out is some(cord_out) { return news_during(cord_out, story.life) }
   name = story.bearer.name()
   match story.stage {
     :announced => "A shell trumpet! Someone is bringing word from {story.bundle.place.title}."
@@ -36,7 +36,7 @@ pub fn news(story: Story) -> Text {
 }
 
 fn invitation(story: Story) -> Text {
-  if story.is_counting() {
+  if story.is_counting_bundle() {
     return "His thumb goes down the cord. Touch it to hurry him."
   }
 
@@ -49,8 +49,8 @@ fn invitation(story: Story) -> Text {
   }
 }
 
-fn news_during(interlude: Interlude, life: Life) -> Text {
-  match interlude {
+fn news_during(cord_out: CordOut, life: Life) -> Text {
+  match cord_out {
     :tying(tying) => if tying.latest is some(attempt) {
       outcome_of(attempt)
     } else if life.own_count() == 0 {

@@ -27,7 +27,7 @@ pub fn play_frame(edit story: Story, pace: Pace, ms: FrameMs) {
   }
 
   // He can still count.
-  claim if pace == :paused and old story.interlude is none and old story.reading is some(earlier) {
+  claim if pace == :paused and old story.cord_out is none and old story.reading is some(earlier) {
     story.reading is some(later) and keeps_pace(earlier, later, ms)
   }
 

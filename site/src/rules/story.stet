@@ -1,7 +1,7 @@
 // What happens on the pass, from one trumpet to the next.
 import ./bundle { Bundle, Good, Subject }
 import ./calendar { day_ms }
-import ./interlude { Attempt, Feeling, Interlude, Tying }
+import ./cord_out { Attempt, Feeling, CordOut, Tying }
 import ./life { Life }
 import ./rafter { HungCord, hang }
 import ./reading { Reading, keeps_pace, stops_made }
@@ -32,7 +32,7 @@ pub type Stage =
 
 // `bearer` is the life as it was when this bundle came, before any gift or farewell. `counted` has
 // the cords that have been felt to their ends. Like `reading` and `gaze_ms`, it's only about the
-// bundle, and waits out an interlude.
+// bundle, and waits while a cord is out.
 pub type Story {
   pub readonly life: Life,
   pub readonly bearer: Life,
@@ -43,7 +43,7 @@ pub type Story {
   pub readonly reading: Reading? = none,
   pub readonly counted: List<Good> = [],
   pub readonly gaze_ms: Int = 0,
-  pub readonly interlude: Interlude? = none,
+  pub readonly cord_out: CordOut? = none,
 }
   // Each bundle ages him by exactly one errand, once it has gone on.
   claim if @stage is :gift_given(_) | :farewell | :resting {
@@ -67,7 +67,7 @@ pub type Story {
     @gaze_ms == look_up_ms or (reading.felt == 0 and reading.idle_ms <= @gaze_ms)
   }
   // No cord is out during a traveler's visit, the boy's coming or the farewell.
-  claim if @interlude is not none { @stage is :announced | :carrying | :handing_over | :resting }
+  claim if @cord_out is not none { @stage is :announced | :carrying | :handing_over | :resting }
 
 // Begins at dawn, with the trumpet for the life's next errand.
 pub fn Story.new(life: Life) -> Story {
@@ -155,9 +155,9 @@ pub fn Story.life_on_show(self) -> Life {
 
 // Returns the count that's in the sky and the close view.
 pub fn Story.reading_on_show(self) -> Reading? {
-  claim if @interlude is none { result == @reading }
-  claim if @interlude is some(:feeling(feeling)) { result == feeling.reading }
-  claim if @interlude is some(:tying(_)) {
+  claim if @cord_out is none { result == @reading }
+  claim if @cord_out is some(:feeling(feeling)) { result == feeling.reading }
+  claim if @cord_out is some(:tying(_)) {
     if result is some(reading) {
       reading.is_done
         and reading.tally() == @life.own_count()
@@ -167,14 +167,14 @@ pub fn Story.reading_on_show(self) -> Reading? {
     }
   }
 
-  if @interlude is some(interlude) { interlude.reading(@life) } else { @reading }
+  if @cord_out is some(cord_out) { cord_out.reading(@life) } else { @reading }
 }
 
 // With a cord out he looks right up, so that no ordinary cloud passes for one of its count.
 pub fn Story.gaze_on_show(self) -> Int {
   claim if @reading_on_show() is some(reading) and reading.felt > 0 { result == look_up_ms }
 
-  if @interlude is none { @gaze_ms } else { look_up_ms }
+  if @cord_out is none { @gaze_ms } else { look_up_ms }
 }
 
 // Returns the cord that he's feeling, and once its clouds have taken shape, the one after it.
@@ -185,24 +185,27 @@ pub fn Story.cord_at_hand(self) -> Good {
   @bundle.cords[(last + 1) % @bundle.cords.size].good
 }
 
-pub fn Story.can_touch_bundle(self) -> Bool { @stage == :carrying and @interlude is none }
-pub fn Story.is_counting(self) -> Bool { @reading is some(reading) and not reading.is_done }
+pub fn Story.can_touch_bundle(self) -> Bool { @stage == :carrying and @cord_out is none }
 
-pub fn Story.is_thumb_moving(self) -> Bool { @reading_on_show()?.is_done == false }
+// Says whether the bundle's count is unfinished, even if it's waiting for a cord that's out.
+pub fn Story.is_counting_bundle(self) -> Bool { @reading is some(reading) and not reading.is_done }
+
+// Says whether his thumb is moving now, on the bundle or on a cord that's out.
+pub fn Story.is_counting_cord_on_show(self) -> Bool { @reading_on_show()?.is_done == false }
 
 // Starts down a cord, or hurries on to its next knot if he's already counting it. A touch that
 // comes just too late to hurry him does nothing.
 pub fn Story.touch(edit self, good: Good) {
   claim only_remembers(old self, self)
   claim @stage == old @stage and @stage_ms == old @stage_ms and @runner_x() == old @runner_x()
-  spec has_bundle = old @stage == :carrying and old @interlude is none
+  spec has_bundle = old @stage == :carrying and old @cord_out is none
   claim if not has_bundle { identical(self, old self) }
   claim if has_bundle and (old @bundle.cords).any(cord => cord.good == good) {
     @reading is some(reading) and reading.cord.good == good
   }
 
   // A touch moves him on by just one knot. Any other count that it changes starts from the top.
-  spec is_hurrying = has_bundle and old @is_counting() and (old @reading)?.cord.good == good
+  spec is_hurrying = has_bundle and old @is_counting_bundle() and (old @reading)?.cord.good == good
   claim if @reading is some(later) {
     if is_hurrying and old @reading is some(earlier) {
       stops_made(later) == stops_made(earlier) + 1
@@ -213,7 +216,7 @@ pub fn Story.touch(edit self, good: Good) {
 
   if not @can_touch_bundle() { return }
   cord = @bundle.cords.first_where(cord => cord.good == good) else return
-  was_counting = @is_counting()
+  was_counting = @is_counting_bundle()
   if edit @reading is some(reading)
       and reading.cord.good == good
       and not reading.has_taken_shape() {
@@ -233,25 +236,25 @@ pub fn Story.daydream(edit self, ms: Tick) {
   claim only_remembers(old self, self) and @clock_ms == old @clock_ms
   claim @stage == old @stage and @stage_ms == old @stage_ms and @runner_x() == old @runner_x()
   claim @reading?.cord == (old @reading)?.cord
-  claim if old @interlude is not none { stands_still(old self, self) }
-  claim if old @interlude is none and old @reading is some(earlier) {
+  claim if old @cord_out is not none { stands_still(old self, self) }
+  claim if old @cord_out is none and old @reading is some(earlier) {
     @reading is some(later) and keeps_pace(earlier, later, ms)
   }
 
-  claim if old @interlude is some(:feeling(earlier)) {
-    @interlude is some(:feeling(later))
+  claim if old @cord_out is some(:feeling(earlier)) {
+    @cord_out is some(:feeling(later))
       and later.hung == earlier.hung
       and keeps_pace(earlier.reading, later.reading, ms)
   }
 
   // The time since a hung cord's count ended runs true for seven seconds, so every try ends.
-  claim if old @interlude is some(:feeling(earlier)) and earlier.reading.is_done {
+  claim if old @cord_out is some(:feeling(earlier)) and earlier.reading.is_done {
     @reading_on_show()?.idle_ms == min(earlier.reading.idle_ms + ms, 7000)
   }
 
-  was_counting = @is_thumb_moving()
-  if edit @interlude is some(interlude) {
-    interlude.advance(@life, ms)
+  was_counting = @is_counting_cord_on_show()
+  if edit @cord_out is some(cord_out) {
+    cord_out.advance(@life, ms)
   } else {
     if edit @reading is some(reading) { reading.advance(ms) }
     @gaze_ms = (@gaze_ms + if @reading is none { -ms } else { ms }).clamp(0, look_up_ms)
@@ -266,7 +269,7 @@ fn Story.note_count(edit self) {
   reading = @reading_on_show() else return
   if not reading.is_done { return }
   @life.remember(reading.cord.good)
-  if @interlude is none and not @counted.has(reading.cord.good) { @counted.push(reading.cord.good) }
+  if @cord_out is none and not @counted.has(reading.cord.good) { @counted.push(reading.cord.good) }
 }
 
 // He remembers a thing just when his thumb gets to its cord's end, and his life is otherwise the
@@ -281,48 +284,48 @@ spec fn only_remembers(earlier: Story, later: Story) -> Bool {
   }
 }
 
-pub fn Story.is_free(self) -> Bool {
+pub fn Story.can_have_cord_out(self) -> Bool {
   @stage is not :traveler_coming(_) | :gift_given(_) | :heir_coming | :farewell
 }
 
-pub fn Story.can_tie(self) -> Bool { @is_free() and not @life.remembered().is_empty() }
+pub fn Story.can_tie(self) -> Bool { @can_have_cord_out() and not @life.remembered().is_empty() }
 
 pub fn Story.take_out_own_cord(edit self) {
   claim @life == old @life and stands_still(old self, self)
   claim if @stage is :announced | :carrying | :handing_over | :resting
       and any good: Good { @life.remembers(good) } {
-    @interlude is some(:tying(_))
+    @cord_out is some(:tying(_))
   } else {
-    @interlude == old @interlude
+    @cord_out == old @cord_out
   }
 
-  if @can_tie() { @interlude = :tying(Tying {}) }
+  if @can_tie() { @cord_out = :tying(Tying {}) }
 }
 
 pub fn Story.choose(edit self, good: Good) {
   claim stands_still(old self, self) and @life == Life { ..old @life, tied: @life.tied }
   claim @life.own_count() == old @life.own_count()
-  claim if @interlude is some(:tying(_)) and @life.remembers(good) {
+  claim if @cord_out is some(:tying(_)) and @life.remembers(good) {
     @life.tied?.good == good
   } else {
     @life == old @life
   }
 
-  if @interlude is not some(:tying(_)) { return }
+  if @cord_out is not some(:tying(_)) { return }
   @life.choose(good)
-  @interlude = :tying(Tying {})
+  @cord_out = :tying(Tying {})
 }
 
 // The clouds keep their shape from one step to the next.
 pub fn Story.take_step(edit self, step: Step) {
   claim stands_still(old self, self) and @life == Life { ..old @life, tied: @life.tied }
-  claim if @interlude is some(:tying(_)) and old @life.own_cord() is some(cord) {
+  claim if @cord_out is some(:tying(_)) and old @life.own_cord() is some(cord) {
     @life.own_count() == (step.applied_to(cord.count) else cord.count)
   } else {
     @life == old @life
   }
 
-  if edit @interlude is some(:tying(tying)) {
+  if edit @cord_out is some(:tying(tying)) {
     tying.latest = Attempt { step, count: @life.own_count() }
     @life.take_step(step)
   }
@@ -332,19 +335,19 @@ pub fn Story.take_step(edit self, step: Step) {
 pub fn Story.touch_hung(edit self, hung: HungCord) {
   claim stands_still(old self, self) and only_remembers(old self, self)
   claim if @stage is :announced | :carrying | :handing_over | :resting and @life.rafter.has(hung) {
-    @interlude is some(:feeling(later)) and later.hung == hung and is_one_touch_on(old self, later)
+    @cord_out is some(:feeling(later)) and later.hung == hung and is_one_touch_on(old self, later)
   } else {
     identical(self, old self)
   }
 
-  if not @is_free() or not @life.rafter.has(hung) { return }
-  was_counting = @is_thumb_moving()
-  if edit @interlude is some(:feeling(feeling))
+  if not @can_have_cord_out() or not @life.rafter.has(hung) { return }
+  was_counting = @is_counting_cord_on_show()
+  if edit @cord_out is some(:feeling(feeling))
       and feeling.hung == hung
       and not feeling.has_taken_shape(@life) {
     feeling.hurry()
   } else {
-    @interlude = :feeling(Feeling(hung))
+    @cord_out = :feeling(Feeling(hung))
   }
 
   if was_counting { @note_count() }
@@ -353,7 +356,7 @@ pub fn Story.touch_hung(edit self, hung: HungCord) {
 // A touch moves him on by just one knot, and never undoes a count before his own picture has
 // formed.
 spec fn is_one_touch_on(story: Story, later: Feeling) -> Bool {
-  if story.interlude is some(:feeling(earlier))
+  if story.cord_out is some(:feeling(earlier))
       and earlier.hung == later.hung
       and not earlier.has_taken_shape(story.life) {
     if earlier.reading.is_done {
@@ -367,9 +370,9 @@ spec fn is_one_touch_on(story: Story, later: Feeling) -> Bool {
 }
 
 pub fn Story.put_away(edit self) {
-  claim @interlude is none and @life == old @life and stands_still(old self, self)
+  claim @cord_out is none and @life == old @life and stands_still(old self, self)
 
-  @interlude = none
+  @cord_out = none
 }
 
 // Takes up what another tab has saved, without leaving his place on the road.
@@ -378,7 +381,7 @@ pub fn Story.take_up(edit self, saved: Life) {
   claim @life == saved and stands_still(old self, self)
 
   // The news of his latest step would no longer be true of the cord.
-  if saved.tied != @life.tied and edit @interlude is some(:tying(tying)) { tying.latest = none }
+  if saved.tied != @life.tied and edit @cord_out is some(:tying(tying)) { tying.latest = none }
   @life = saved
 }
 
@@ -389,9 +392,9 @@ pub fn Story.keep_cord_out(edit self, earlier: Story) {
   is_same_runner =
     @life.generation() == earlier.life.generation() and @life.errand >= earlier.life.errand
   if not is_same_runner { return }
-  match earlier.interlude {
+  match earlier.cord_out {
     some(:tying(_)) => @take_out_own_cord()
-    some(:feeling(_)) => if @is_free() { @interlude = earlier.interlude }
+    some(:feeling(_)) => if @can_have_cord_out() { @cord_out = earlier.cord_out }
     none => {}
   }
 }
@@ -410,7 +413,7 @@ spec fn stands_still(earlier: Story, later: Story) -> Bool {
 
 pub fn Story.advance(edit self, ms: Tick) {
   // A cord that's out stops the pass, and so does a pause, in which no time goes by.
-  spec is_stopped = old @interlude is not none or ms == 0
+  spec is_stopped = old @cord_out is not none or ms == 0
   claim if is_stopped { identical(self, old self) } else { @clock_ms == old @clock_ms + ms }
   claim is_stopped or @stage_ms == if @stage == old @stage { old @stage_ms + ms } else { 0 }
   claim old @life.errand <= @life.errand <= old @life.errand + 1
@@ -422,7 +425,7 @@ pub fn Story.advance(edit self, ms: Tick) {
   // He hands the bundle over as soon as he has made the crossing and finished his count.
   claim if old @stage == :carrying and not is_stopped {
     has_crossed = old @stage_ms + ms >= old @life.crossing_ms()
-    @stage == if has_crossed and not @is_counting() { :handing_over } else { :carrying }
+    @stage == if has_crossed and not @is_counting_bundle() { :handing_over } else { :carrying }
   }
 
   // The runner changes only at a farewell, when he's 55. He hands down just his newest keepsake.
@@ -466,7 +469,9 @@ pub fn Story.advance(edit self, ms: Tick) {
 
   // No stage is cut short, and only a count, a pause or a cord that's out keeps the story waiting.
   claim if old @ms_left() > ms { @stage == old @stage }
-  claim if old @ms_left() <= ms and not @is_counting() and not is_stopped { @stage != old @stage }
+  claim if old @ms_left() <= ms and not @is_counting_bundle() and not is_stopped {
+    @stage != old @stage
+  }
 
   // A traveler never goes by without leaving the gift.
   claim if old @stage is :traveler_coming(gift) and @stage != old @stage {
@@ -478,13 +483,13 @@ pub fn Story.advance(edit self, ms: Tick) {
     (old @life.keepsakes).has(subject) or old @stage == :traveler_coming(subject)
   }
 
-  if @interlude is not none or ms == 0 { return }
+  if @cord_out is not none or ms == 0 { return }
   @clock_ms += ms
   @stage_ms += ms
   if @reading is none and @stage_ms >= patience_ms { @touch(@bundle.cords[0].good) }
 
   // He won't part with a bundle in the middle of a count.
-  if @stage_ms >= @stage_length_ms() and not @is_counting() { @finish_stage() }
+  if @stage_ms >= @stage_length_ms() and not @is_counting_bundle() { @finish_stage() }
 }
 
 spec fn visit_due(story: Story) -> Stage {
@@ -499,7 +504,7 @@ spec fn visit_due(story: Story) -> Stage {
 }
 
 fn Story.finish_stage(edit self) {
-  proved require @interlude is none
+  proved require @cord_out is none
   proved require @stage != :carrying or @reading?.is_done == true
 
   next: Stage = match @stage {

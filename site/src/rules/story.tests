@@ -170,7 +170,7 @@ test "his cord can be taken out at any stage but a visit's or a farewell's" {
   var story = Story(Life { errand: 11, felt: [:fish] }), refused = Set<Stage>()
   while story.bearer.errand < 14 {
     story.take_out_own_cord()
-    if story.interlude is none { refused.add(story.stage) }
+    if story.cord_out is none { refused.add(story.stage) }
     story.put_away()
     play(edit story, 1000)
   }
@@ -215,7 +215,7 @@ test "a hung cord is remembered only if it's felt to the end, and has no say in 
   expect story.life.remembered() == [:fish, :cup] and story.counted == [:cup]
   play_until(edit story, :gift_given(:good(:cup)))
   story.touch_hung(wamans_fish)
-  expect story.interlude is none
+  expect story.cord_out is none
 }
 
 test "a hung cord starts over only once his own picture has taken shape" {
@@ -245,9 +245,9 @@ test "at any moment of a try, he can put the cord away or take out another" {
   play(edit story, each(0, 600, 3000, 5600))
   var other = copy story, own = copy story
   other.touch_hung(macaws)
-  expect other.interlude == :feeling(Feeling(macaws))
+  expect other.cord_out == :feeling(Feeling(macaws))
   own.take_out_own_cord()
-  expect own.interlude is some(:tying(_))
+  expect own.cord_out is some(:tying(_))
   story.put_away()
-  expect story.interlude is none and story.life.remembered() == [:fish]
+  expect story.cord_out is none and story.life.remembered() == [:fish]
 }

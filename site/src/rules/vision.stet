@@ -2,7 +2,7 @@
 import ./bundle { Good, Subject }
 import ./guesses { Figure, Piece }
 import ./imagination { guess_to_try, imagine }
-import ./interlude { Feeling, trial_ms }
+import ./cord_out { Feeling, trial_ms }
 import ./life { Life }
 import ./rafter { HungCord }
 import ./reading { change_ms }
@@ -49,14 +49,14 @@ pub fn change_in(story: Story, subject: Subject) -> Change {
   }
 
   // That goes for a hung cord too, whatever the runner who tied it made of the thing.
-  claim if is_counted and story.interlude is not none and story.life.keepsakes.has(subject) {
+  claim if is_counted and story.cord_out is not none and story.life.keepsakes.has(subject) {
     is_real(result.to, subject) and result.from is none
   }
 
   reading = story.reading_on_show() else return Change {}
   if not reading.is_done { return Change {} }
   to = imagine(story.life, subject)
-  if story.interlude is some(:feeling(feeling))
+  if story.cord_out is some(:feeling(feeling))
       and subject == :good(reading.cord.good)
       and guess_to_try(story.life, feeling.hung) is some(tried) {
     if feeling.is_trying_guess(story.life) {
@@ -76,7 +76,7 @@ pub fn change_in(story: Story, subject: Subject) -> Change {
 // An old guess is only for the things on a hung cord that he has felt to its end, and so is never
 // for their place, a bundle's cord or his own.
 spec fn guess_due(story: Story, subject: Subject) -> Figure? {
-  some(:feeling(feeling)) = story.interlude else return none
+  some(:feeling(feeling)) = story.cord_out else return none
   is_due = feeling.reading.is_done and subject == :good(feeling.hung.cord.good)
   if is_due { guess_to_try(story.life, feeling.hung) } else { none }
 }
@@ -113,7 +113,7 @@ fn having_touched(take story: Story, good: Good) -> Story {
 // From a hung cord's end, the sky has its whole count, and a touch does nothing until the clouds
 // are his own picture. After that a touch starts it over.
 pub proof fn a_touch_waits_for_his_own_picture(story: Story, feeling: Feeling) {
-  require story.interlude == :feeling(feeling) and feeling.reading.is_done
+  require story.cord_out == :feeling(feeling) and feeling.reading.is_done
   require story.life.rafter.has(feeling.hung)
 
   spec subject = Subject.good(feeling.hung.cord.good)
@@ -122,7 +122,7 @@ pub proof fn a_touch_waits_for_his_own_picture(story: Story, feeling: Feeling) {
   spec touched = having_touched_hung(story, feeling.hung)
   claim story.reading_on_show()?.tally() == feeling.hung.cord.count
   claim if is_his_own {
-    touched.interlude == :feeling(Feeling(feeling.hung))
+    touched.cord_out == :feeling(Feeling(feeling.hung))
   } else {
     touched == story
   }
@@ -136,9 +136,7 @@ fn having_touched_hung(take story: Story, hung: HungCord) -> Story {
 // How far the distant place has risen from behind the hills, from 0 to 1. It sinks as he rests.
 pub fn rise_of_place(story: Story) -> F64 {
   spec has_settled = story.reading_on_show() is some(felt) and felt.is_done and felt.idle_ms >= 2000
-  claim if has_settled and (story.stage != :resting or story.interlude is not none) {
-    result == 1.0
-  }
+  claim if has_settled and (story.stage != :resting or story.cord_out is not none) { result == 1.0 }
 
   reading = story.reading_on_show() else return 0.0
   if not reading.is_done { return 0.0 }
@@ -147,14 +145,14 @@ pub fn rise_of_place(story: Story) -> F64 {
 
 // How solid the counted clouds are, from 0 to 1. They all fade together before the next trumpet.
 pub fn solidity(story: Story) -> F64 {
-  claim if story.stage != :resting or story.ms_left() >= 2000 or story.interlude is not none {
+  claim if story.stage != :resting or story.ms_left() >= 2000 or story.cord_out is not none {
     result == 1.0
   }
 
   if is_fading(story) { share_after(story.ms_left()) } else { 1.0 }
 }
 
-fn is_fading(story: Story) -> Bool { story.stage == :resting and story.interlude is none }
+fn is_fading(story: Story) -> Bool { story.stage == :resting and story.cord_out is none }
 
 fn share_after(ms: Int) -> F64 {
   claim (result == 1.0) == (ms >= change_ms)

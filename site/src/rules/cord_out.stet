@@ -1,4 +1,4 @@
-// A cord that he has out while the story stands still.
+// A cord that's out: his own, or one from the rafter. The story stands still until it's put away.
 import ./imagination { guess_to_try }
 import ./life { Life }
 import ./rafter { HungCord }
@@ -31,17 +31,17 @@ pub fn Feeling.has_taken_shape(self, life: Life) -> Bool {
   @reading.is_done and @reading.idle_ms >= start_ms + change_ms
 }
 
-pub type Interlude = tying(Tying) | feeling(Feeling)
+pub type CordOut = tying(Tying) | feeling(Feeling)
 
 // He needn't feel his own cord to know what it says. A bare one has nothing to read.
-pub fn Interlude.reading(self, life: Life) -> Reading? {
+pub fn CordOut.reading(self, life: Life) -> Reading? {
   match self {
     :tying(tying) => Reading.finished(try life.tied?.message(), tying.pictured_ms)
     :feeling(feeling) => feeling.reading
   }
 }
 
-pub fn Interlude.advance(edit self, life: Life, ms: Int) {
+pub fn CordOut.advance(edit self, life: Life, ms: Int) {
   match edit self {
     :tying(tying) => tying.pictured_ms = if life.own_count() == 0 {
       0
