@@ -216,19 +216,18 @@ pub fn Story.touch(edit self, good: Good) {
 
   if not @can_touch_bundle() { return }
   cord = @bundle.cords.first_where(cord => cord.good == good) else return
-  was_counting = @is_counting_bundle()
-  if edit @reading is some(reading)
-      and reading.cord.good == good
-      and not reading.has_taken_shape() {
-    reading.feel_next()
+  @move_thumb((edit it) => {
+    if edit it.reading is some(reading)
+        and reading.cord.good == good
+        and not reading.has_taken_shape() {
+      reading.feel_next()
 
-    // The ordinary clouds have to be gone before the first counted one appears.
-    @gaze_ms = look_up_ms
-  } else {
-    @reading = Reading(cord)
-  }
-
-  if was_counting { @note_count() }
+      // The ordinary clouds have to be gone before the first counted one appears.
+      it.gaze_ms = look_up_ms
+    } else {
+      it.reading = Reading(cord)
+    }
+  })
 }
 
 // Moves his thumb and his eyes. They go on even while the pass is paused.
@@ -252,24 +251,29 @@ pub fn Story.daydream(edit self, ms: Tick) {
     @reading_on_show()?.idle_ms == min(earlier.reading.idle_ms + ms, 7000)
   }
 
-  was_counting = @is_counting_cord_on_show()
-  if edit @cord_out is some(cord_out) {
-    cord_out.advance(@life, ms)
-  } else {
-    if edit @reading is some(reading) { reading.advance(ms) }
-    @gaze_ms = (@gaze_ms + if @reading is none { -ms } else { ms }).clamp(0, look_up_ms)
-  }
-
-  if was_counting { @note_count() }
+  @move_thumb((edit it) => {
+    if edit it.cord_out is some(cord_out) {
+      cord_out.advance(it.life, ms)
+    } else {
+      if edit it.reading is some(reading) { reading.advance(ms) }
+      it.gaze_ms = (it.gaze_ms + if it.reading is none { -ms } else { ms }).clamp(0, look_up_ms)
+    }
+  })
 }
 
-// This is only for the moment that a count ends. The old man's last one stays in the sky after his
-// farewell, and the boy hasn't felt it.
-fn Story.note_count(edit self) {
-  reading = @reading_on_show() else return
-  if not reading.is_done { return }
-  @life.remember(reading.cord.good)
-  if @cord_out is none and not @counted.has(reading.cord.good) { @counted.push(reading.cord.good) }
+// Makes a move, and has him remember the count if that move ends it. One that was already finished
+// won't do, since the old man's last count stays in the sky, and the boy hasn't felt it.
+fn Story.move_thumb(edit self, move: fn(edit Story)) {
+  was_counting = @is_counting_cord_on_show()
+  move(edit self)
+  if was_counting and @reading_on_show() is some(reading) and reading.is_done {
+    @note_count(reading.cord.good)
+  }
+}
+
+fn Story.note_count(edit self, good: Good) {
+  @life.remember(good)
+  if @cord_out is none and not @counted.has(good) { @counted.push(good) }
 }
 
 // He remembers a thing just when his thumb gets to its cord's end, and his life is otherwise the
@@ -341,16 +345,15 @@ pub fn Story.touch_hung(edit self, hung: HungCord) {
   }
 
   if not @can_have_cord_out() or not @life.rafter.has(hung) { return }
-  was_counting = @is_counting_cord_on_show()
-  if edit @cord_out is some(:feeling(feeling))
-      and feeling.hung == hung
-      and not feeling.has_taken_shape(@life) {
-    feeling.hurry()
-  } else {
-    @cord_out = :feeling(Feeling(hung))
-  }
-
-  if was_counting { @note_count() }
+  @move_thumb((edit it) => {
+    if edit it.cord_out is some(:feeling(feeling))
+        and feeling.hung == hung
+        and not feeling.has_taken_shape(it.life) {
+      feeling.hurry()
+    } else {
+      it.cord_out = :feeling(Feeling(hung))
+    }
+  })
 }
 
 // A touch moves him on by just one knot, and never undoes a count before his own picture has
