@@ -1,12 +1,9 @@
 // A cord that's out: his own, or one from the rafter. The story stands still until it's put away.
-import ./imagination { guess_to_try }
 import ./life { Life }
 import ./rafter { HungCord }
 import ./reading { Reading, change_ms, settled_ms }
+import ./trying { Try, try_after }
 import ./tying { OwnCount, Step }
-
-// How long after a hung cord's count he keeps to the guess of the runner who tied it.
-pub const trial_ms = 5000
 
 // A step that was asked for, and what his cord said before it.
 pub data Attempt { step: Step, count: OwnCount }
@@ -21,14 +18,17 @@ pub type Feeling { pub readonly hung: HungCord, pub readonly reading: Reading }
 pub fn Feeling.new(hung: HungCord) -> Feeling { Feeling { hung, reading: Reading(hung.cord) } }
 pub fn Feeling.hurry(edit self) { @reading.feel_next() }
 
-pub fn Feeling.is_trying_guess(self, life: Life) -> Bool {
-  @reading.is_done and @reading.idle_ms < trial_ms and guess_to_try(life, @hung) is not none
+pub fn Feeling.try_so_far(self, life: Life) -> Try? {
+  if @reading.is_done { try_after(life, @hung, @reading.idle_ms) } else { none }
 }
 
 // Says whether the clouds have become his own picture.
 pub fn Feeling.has_taken_shape(self, life: Life) -> Bool {
-  start_ms = if guess_to_try(life, @hung) is none { 0 } else { trial_ms }
-  @reading.is_done and @reading.idle_ms >= start_ms + change_ms
+  match @try_so_far(life) {
+    some(:holding(_, _)) => false
+    some(:dropped(_, ms)) => ms >= change_ms
+    none => @reading.has_taken_shape()
+  }
 }
 
 pub type CordOut = tying(Tying) | feeling(Feeling)

@@ -1,9 +1,9 @@
-// What a runner pictures. Every figure in the sky comes from `imagine` or `guess_to_try`.
+// What a runner pictures. Every figure in the sky comes from `imagine`, but for the old guesses in
+// trying.stet.
 import ./bundle { Good, Subject, for_errand }
 import ./guesses { Figure, Piece, guess }
 import ./keepsakes { keepsake_for }
-import ./life { Home, Life, home_of }
-import ./rafter { HungCord }
+import ./life { Home, Life }
 import ./sights { has_seen, is_around }
 
 pub fn imagine(life: Life, subject: Subject) -> Figure {
@@ -14,30 +14,6 @@ pub fn imagine(life: Life, subject: Subject) -> Figure {
   proof guesses_use_what_is_around(life.home(), subject)
   if not life.keepsakes.has(subject) { return guess(life.home(), subject) }
   Figure { thought: keepsake_for(subject).lesson, pieces: [Piece { shape: :real(subject) }] }
-}
-
-// Returns the guess of the runner who tied a cord, if it's one for this runner to try. He can't
-// picture a shape that he hasn't seen, and what a traveler has put right for him stays right.
-pub fn guess_to_try(life: Life, hung: HungCord) -> Figure? {
-  subject = Subject.good(hung.cord.good)
-  if life.keepsakes.has(subject) { return none }
-  figure = guess(home_of(hung.generation), subject)
-  is_picturable = figure.pieces.all(piece => has_seen(life, piece.shape))
-  if is_picturable and figure != imagine(life, subject) { figure } else { none }
-}
-
-// What he tries is what the old man pictured before any traveler put it right. He tries it whenever
-// it's unlike his own picture, unless he has the real thing or hasn't seen all that's in it.
-pub proof fn he_tries_the_old_mans_guess(life: Life, elder: Life, hung: HungCord) {
-  spec subject = Subject.good(hung.cord.good)
-
-  require elder.generation() == hung.generation and not elder.keepsakes.has(subject)
-
-  spec old_guess = imagine(elder, subject)
-  spec is_tried = old_guess.pieces != imagine(life, subject).pieces
-    and not life.keepsakes.has(subject)
-    and every piece in old_guess.pieces { has_seen(life, piece.shape) }
-  claim guess_to_try(life, hung) == if is_tried { some(old_guess) } else { none }
 }
 
 proof fn guesses_use_what_is_around(home: Home, subject: Subject) {
@@ -59,14 +35,7 @@ pub proof fn no_thing_passes_for_its_place(life: Life, good: Good) {
   claim share_no_piece(imagine(life, :place(good.place)), imagine(life, :good(good)))
 }
 
-// And it goes for an old man's guess, which is pictured over the serving runner's own horizon.
-pub proof fn no_old_guess_passes_for_the_place(life: Life, hung: HungCord) {
-  claim if guess_to_try(life, hung) is some(tried) {
-    share_no_piece(imagine(life, :place(hung.cord.good.place)), tried)
-  }
-}
-
-spec fn share_no_piece(figure: Figure, other: Figure) -> Bool {
+pub spec fn share_no_piece(figure: Figure, other: Figure) -> Bool {
   every piece in figure.pieces {
     every theirs in other.pieces { theirs.shape != piece.shape }
   }

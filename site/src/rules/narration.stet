@@ -58,7 +58,7 @@ fn news_during(cord_out: CordOut, life: Life) -> Text {
     } else {
       "This is {life.name()}'s own cord. It will hang on the rafter when he goes."
     }
-    :feeling(feeling) => if feeling.is_trying_guess(life) {
+    :feeling(feeling) => if feeling.try_so_far(life) is some(:holding(_, _)) {
       "{life.name()} tries old {name_of(feeling.hung.generation)}'s guess first."
     } else if feeling.reading.is_done {
       "{life.name()} pictures what {name_of(feeling.hung.generation)} tied, in his own way."

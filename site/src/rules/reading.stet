@@ -1,6 +1,7 @@
 // Feeling down one cord, a knot at a time.
 import ./bundle { Cord }
 import ./knots { Knot, tie, total }
+import ./trying { try_over_ms }
 
 // How long his thumb takes to reach the next knot, or the end of the cord.
 pub const slide_ms = 600
@@ -8,9 +9,9 @@ pub const slide_ms = 600
 // How long a cloud takes to change its shape.
 pub const change_ms = 1200
 
-// After this a finished reading stops changing, so that a paused page has nothing to repaint. It
-// leaves time to try an old runner's guess, and then to change it.
-pub const settled_ms = 7000
+// After this a finished reading stops changing, so that a paused page has nothing to repaint. A try
+// is the longest thing that can follow a count.
+pub const settled_ms = try_over_ms
 
 // He has passed `felt` knots. `idle_ms` is the time since the last of them, or since he finished.
 pub type Reading {

@@ -1,13 +1,14 @@
 // What's in the sky at this point in the story.
 import ./bundle { Good, Subject }
+import ./cord_out { Feeling }
 import ./guesses { Figure, Piece }
-import ./imagination { guess_to_try, imagine }
-import ./cord_out { Feeling, trial_ms }
+import ./imagination { imagine }
 import ./life { Life }
 import ./rafter { HungCord }
 import ./reading { change_ms }
 import ./sights { has_seen }
 import ./story { Story }
+import ./trying { Try, guess_to_try }
 
 // A cloud that's on its way from one figure to another, where none is a plain cloud.
 pub data Change { from: Figure? = none, to: Figure? = none, share: F64 = 1.0 }
@@ -15,63 +16,88 @@ pub data Change { from: Figure? = none, to: Figure? = none, share: F64 = 1.0 }
 // A count takes shape once it's finished, and takes another when a gift or a new runner comes. A
 // hung cord's count may go by way of the old man's guess.
 pub fn change_in(story: Story, subject: Subject) -> Change {
-  spec is_counted = story.reading_on_show()?.is_done == true
-  spec is_retold = story.stage is :gift_given(_) | :farewell
-  spec old_guess = guess_due(story, subject)
-  spec since_count_ms = story.reading_on_show()?.idle_ms else 0
-  spec has_tried = old_guess is not none and since_count_ms >= 5000
-  claim if old_guess is not none and not has_tried {
-    result.to == old_guess and result.from is none
-  } else {
-    result.to == if is_counted { some(imagine(story.life, subject)) } else { none }
-      and result.from == if is_retold { some(imagine(story.bearer, subject)) } else { old_guess }
-  }
-
-  // Nothing is left of the earlier shape after two seconds.
-  spec changing_ms = if is_retold {
-    story.stage_ms
-  } else if has_tried {
-    since_count_ms - 5000
-  } else {
-    since_count_ms
-  }
-
-  claim if changing_ms >= 2000 { result.share == 1.0 }
-
   // He never pictures a shape that he hasn't seen. What fades at a farewell is the old man's.
   claim is_known_to(story.life, result.to)
   claim is_known_to(if story.stage == :farewell { story.bearer } else { story.life }, result.from)
 
   // What has been put right never turns back into a guess while he serves, even for a moment.
   spec is_same_man = story.life.generation() == story.bearer.generation()
-  claim if is_counted and is_same_man and story.bearer.keepsakes.has(subject) {
+  claim if is_counted(story) and is_same_man and story.bearer.keepsakes.has(subject) {
     is_real(result.to, subject) and (result.from is none or is_real(result.from, subject))
   }
 
   // That goes for a hung cord too, whatever the runner who tied it made of the thing.
-  claim if is_counted and story.cord_out is not none and story.life.keepsakes.has(subject) {
+  claim if is_counted(story) and story.cord_out is not none and story.life.keepsakes.has(subject) {
     is_real(result.to, subject) and result.from is none
   }
 
   reading = story.reading_on_show() else return Change {}
   if not reading.is_done { return Change {} }
-  to = imagine(story.life, subject)
-  if story.cord_out is some(:feeling(feeling))
-      and subject == :good(reading.cord.good)
-      and guess_to_try(story.life, feeling.hung) is some(tried) {
-    if feeling.is_trying_guess(story.life) {
-      return Change { to: tried, share: share_after(reading.idle_ms) }
+  his_own = imagine(story.life, subject)
+  match try_for(story, subject) {
+    some(:holding(old_guess, ms)) => Change { to: old_guess, share: share_after(ms) }
+    some(:dropped(old_guess, ms)) => Change { from: old_guess, to: his_own, share: share_after(ms) }
+    none if story.stage is :gift_given(_) | :farewell => Change {
+      from: imagine(story.bearer, subject),
+      to: his_own,
+      share: share_after(story.stage_ms),
     }
-
-    return Change { from: tried, to, share: share_after(reading.idle_ms - trial_ms) }
-  }
-
-  if story.stage is :gift_given(_) | :farewell {
-    Change { from: imagine(story.bearer, subject), to, share: share_after(story.stage_ms) }
-  } else {
-    Change { to, share: share_after(reading.idle_ms) }
+    none => Change { to: his_own, share: share_after(reading.idle_ms) }
   }
 }
+
+fn try_for(story: Story, subject: Subject) -> Try? {
+  some(:feeling(feeling)) = story.cord_out else return none
+  if subject == :good(feeling.hung.cord.good) { feeling.try_so_far(story.life) } else { none }
+}
+
+// The claims have their own copies of the times that README.md promises, so that a slip in the
+// code's times can't change them too.
+const formed_within_ms = 2000
+const guess_stays_ms = 5000
+
+pub proof fn clouds_are_plain_until_the_count_ends(story: Story, subject: Subject) {
+  require not is_counted(story)
+  claim change_in(story, subject) == Change {}
+}
+
+// With nothing to try, a finished count goes straight to his own picture. At a gift or a farewell
+// it gets there from the picture that it had before.
+pub proof fn a_count_becomes_his_own_picture(story: Story, subject: Subject) {
+  require is_counted(story) and guess_due(story, subject) is none
+
+  spec (change, his_own) = (change_in(story, subject), imagine(story.life, subject))
+  claim if story.stage is :gift_given(_) | :farewell {
+    change.from == imagine(story.bearer, subject) and forms(change, his_own, story.stage_ms)
+  } else {
+    change.from is none and forms(change, his_own, since_count_ms(story))
+  }
+}
+
+// In a try, plain clouds first become the old guess, and stay so for five seconds.
+pub proof fn the_old_guess_comes_first(story: Story, subject: Subject, old_guess: Figure) {
+  require guess_due(story, subject) == old_guess and since_count_ms(story) < guess_stays_ms
+
+  spec change = change_in(story, subject)
+  claim change.from is none and forms(change, old_guess, since_count_ms(story))
+}
+
+// Then the old guess becomes his own picture.
+pub proof fn his_own_picture_follows(story: Story, subject: Subject, old_guess: Figure) {
+  require guess_due(story, subject) == old_guess and since_count_ms(story) >= guess_stays_ms
+
+  spec change = change_in(story, subject)
+  claim change.from == old_guess
+    and forms(change, imagine(story.life, subject), since_count_ms(story) - guess_stays_ms)
+}
+
+// The cloud is becoming this figure, and after two seconds nothing is left of its earlier shape.
+spec fn forms(change: Change, figure: Figure, changing_ms: Int) -> Bool {
+  change.to == figure and (changing_ms < formed_within_ms or change.share == 1.0)
+}
+
+spec fn is_counted(story: Story) -> Bool { story.reading_on_show()?.is_done == true }
+spec fn since_count_ms(story: Story) -> Int { story.reading_on_show()?.idle_ms else 0 }
 
 // An old guess is only for the things on a hung cord that he has felt to its end, and so is never
 // for their place, a bundle's cord or his own.
@@ -135,7 +161,7 @@ fn having_touched_hung(take story: Story, hung: HungCord) -> Story {
 
 // How far the distant place has risen from behind the hills, from 0 to 1. It sinks as he rests.
 pub fn rise_of_place(story: Story) -> F64 {
-  spec has_settled = story.reading_on_show() is some(felt) and felt.is_done and felt.idle_ms >= 2000
+  spec has_settled = is_counted(story) and since_count_ms(story) >= formed_within_ms
   claim if has_settled and (story.stage != :resting or story.cord_out is not none) { result == 1.0 }
 
   reading = story.reading_on_show() else return 0.0

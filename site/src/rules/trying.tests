@@ -1,4 +1,4 @@
-import ./bundle { Cord }
+import ./bundle { Cord, Good }
 import ./helpers { wamans_fish }
 
 fn things_to_try(life: Life, generation: Size) -> List<Good> {
