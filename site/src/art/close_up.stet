@@ -1,11 +1,11 @@
-// The panel beside the pass. It shows any cords that he has in hand, and an emblem at other times.
+// The panel beside the pass. It shows the bundle or a cord that's out, and an emblem at other
+// times.
 import ../rules/life { Home }
 import ../rules/sights { Thing }
 import ../rules/story { Story }
-import ./cast { tunic_of }
 import ./familiar_sprites { familiar_sprite }
 import ./ink { Ink, dither }
-import ./khipu { draw_khipu }
+import ./khipu { draw_khipu, dye_of }
 import ./picture { Picture }
 import ./real_sprites { real_sprite }
 
@@ -46,7 +46,7 @@ fn emblem_for(story: Story) -> Picture? {
 pub fn draw_close_up(story: Story) -> Picture {
   var frame = Picture(128, 270)
   frame.box(0, 0, frame.width, frame.height, :night)
-  dye = tunic_of(story.life.home())
+  dye = dye_of(story.life.generation())
   draw_woven_band(edit frame, 0, dye)
   if emblem_for(story) is some(emblem) {
     draw_glow(edit frame)

@@ -1,6 +1,7 @@
-// The bundle as he holds it: three cords that hang from a fourth, and his thumb on one of them.
-// A cord that's in no bundle hangs there alone.
+// Cords and their knots: the bundle's three, the one that's out in their place, and those on the
+// rafter.
 import ../rules/bundle { Cord }
+import ../rules/cord_out { CordOut }
 import ../rules/knots { Knot, tie }
 import ../rules/life { home_of }
 import ../rules/reading { Reading, slide_ms }
@@ -17,6 +18,10 @@ const cord_end = 222
 const cord_xs = [34, 69, 104]
 const cord_inks = [Ink.maize, Ink.berry, Ink.sky]
 const middle = 1
+
+// The numeral of a cord that's out goes a little higher, to leave room for the choice of its thing.
+const bundle_numeral_y = cord_end + 13
+const cord_out_numeral_y = cord_end + 8
 
 // Gives where the first knot of a kind is tied, and how far apart the rest are.
 table zone_of(knot: Knot) -> (Int, Int) {
@@ -82,21 +87,24 @@ fn heights_of(knots: [Knot]) -> List<Int> {
   })
 }
 
-// A runner's own cord is dyed like his tunic.
+// A runner's own cord, and the band around his close view, are dyed like his tunic.
 pub fn dye_of(generation: Size) -> Ink { tunic_of(home_of(generation)) }
 
-fn ink_of(story: Story, index: Int) -> Ink {
-  match story.cord_out {
-    none => cord_inks[index]
-    some(:tying(_)) => dye_of(story.life.generation())
-    some(:feeling(feeling)) => dye_of(feeling.hung.generation)
-  }
+// Each of the close view's three places has its own `lead`, so that the cords swing out of step.
+data Swing { clock_ms: Size, lead: Int }
+
+// Where a cord hangs, and its color. One on the rafter doesn't swing.
+data Hanging { x: Int, ink: Ink, swing: Swing? = none }
+
+fn in_close_view(place: Int, ink: Ink, clock_ms: Size) -> Hanging {
+  Hanging { x: cord_xs[place], ink, swing: Swing { clock_ms, lead: place } }
 }
 
 // A cord swings as he runs, and more toward its end.
-fn sway(story: Story, index: Int, y: Int) -> Int {
-  phase = F64(story.clock_ms) / 330.0 - F64(y) / 70.0 + F64(index)
-  (phase.sin() * F64(y - cord_top) / 90.0).round().to_int_clamped(-2, 2)
+fn Hanging.x_at(self, y: Int) -> Int {
+  swing = @swing else return @x
+  phase = F64(swing.clock_ms) / 330.0 - F64(y) / 70.0 + F64(swing.lead)
+  @x + (phase.sin() * F64(y - cord_top) / 90.0).round().to_int_clamped(-2, 2)
 }
 
 fn draw_dotted_lines(edit frame: Picture) {
@@ -116,12 +124,7 @@ pub fn draw_hung_cord(cord: Cord, ink: Ink) -> Picture {
 
   frame.box(x - 3, cord_top - 12, 7, 8, ink)
   draw_dotted_lines(edit frame)
-  draw_bare_cord(edit frame, x, ink, _ => 0)
-  knots = tie(cord.count)
-  for number, y in heights_of(knots) {
-    frame.paste_centered(knot_sprite(knots[number], cord, ink), x, y)
-  }
-
+  draw_cord(edit frame, Hanging { x, ink }, tie(cord.count))
   frame
 }
 
@@ -137,65 +140,71 @@ pub fn draw_khipu(edit frame: Picture, story: Story) {
     }
   }
 
-  if story.cord_out is none {
-    for index, cord in reverse story.bundle.cords { draw_cord(edit frame, story, index, cord) }
-  } else if story.reading_on_show() is some(reading) {
-    draw_cord(edit frame, story, middle, reading.cord)
+  if story.cord_out is some(cord_out) {
+    draw_cord_out(edit frame, story, cord_out)
   } else {
-    draw_bare_cord(edit frame, cord_xs[middle], ink_of(story, middle), y => sway(story, middle, y))
-    draw_numeral(edit frame, story, cord_xs[middle], 0, :wool)
+    draw_bundle(edit frame, story)
   }
 }
 
-fn draw_bare_cord(edit frame: Picture, x: Int, ink: Ink, sway_at: fn(Int) -> Int) {
-  for y in cord_top..cord_end {
-    for strand in -1..=1 {
-      frame.dot(x + sway_at(y) + strand, y, if (y + strand) % 4 == 0 { :earth } else { ink })
+fn draw_bundle(edit frame: Picture, story: Story) {
+  for place, cord in reverse story.bundle.cords {
+    hanging = in_close_view(place, cord_inks[place], story.clock_ms)
+    if story.reading is some(reading) and reading.cord == cord {
+      draw_reading(edit frame, hanging, reading)
+      draw_numeral(edit frame, reading.tally(), :wool, hanging.x, bundle_numeral_y)
+    } else {
+      draw_cord(edit frame, hanging, tie(cord.count))
+      if story.counted.has(cord.good) {
+        draw_numeral(edit frame, cord.count, hanging.ink, hanging.x, bundle_numeral_y)
+      }
     }
   }
-
-  frame.box(x - 3, cord_top - 4, 7, 8, ink)
 }
 
-// Under a cord that's out it goes a little higher, to leave room for the choice of what that
-// counts.
-fn draw_numeral(edit frame: Picture, story: Story, x: Int, number: Int, ink: Ink) {
-  drop = if story.cord_out is none { 13 } else { 8 }
-  frame.paste_centered(numeral(number, ink).enlarged(2), x, cord_end + drop)
-}
-
-fn draw_cord(edit frame: Picture, story: Story, index: Int, cord: Cord) {
-  (x, ink) = (cord_xs[index], ink_of(story, index))
-  draw_bare_cord(edit frame, x, ink, y => sway(story, index, y))
+fn draw_cord_out(edit frame: Picture, story: Story, cord_out: CordOut) {
+  hanging = in_close_view(middle, dye_of(cord_out.tied_by(story.life)), story.clock_ms)
   shown = story.reading_on_show()
-  reading = if shown?.cord == cord { shown } else { none }
-  knots = tie(cord.count)
-  for number, y in heights_of(knots) {
-    knot =
-      knot_sprite(knots[number], cord, if number < (reading?.felt else 0) { :wool } else { ink })
-    frame.paste_centered(knot, x + sway(story, index, y), y)
+  if shown is some(reading) {
+    draw_reading(edit frame, hanging, reading)
+  } else {
+    draw_cord(edit frame, hanging, [])
   }
 
-  if reading is some(current) {
-    y = thumb_height(current)
-    if not current.is_done {
-      frame.paste(hand.outlined(), x + sway(story, index, y) - 2, y - 5, unwashed)
-    }
+  draw_numeral(edit frame, shown?.tally() else 0, :wool, hanging.x, cord_out_numeral_y)
+}
 
-    draw_numeral(edit frame, story, x, current.tally(), :wool)
-  } else if story.counted.has(cord.good) {
-    draw_numeral(edit frame, story, x, cord.count, ink)
+fn draw_numeral(edit frame: Picture, number: Int, ink: Ink, x: Int, y: Int) {
+  frame.paste_centered(numeral(number, ink).enlarged(2), x, y)
+}
+
+// His hand is on the cord until he gets to its end.
+fn draw_reading(edit frame: Picture, hanging: Hanging, reading: Reading) {
+  draw_cord(edit frame, hanging, reading.knots, felt: reading.felt)
+  if reading.is_done { return }
+  y = thumb_height(reading)
+  frame.paste(hand.outlined(), hanging.x_at(y) - 2, y - 5, unwashed)
+}
+
+// The first `felt` knots are white.
+fn draw_cord(edit frame: Picture, hanging: Hanging, knots: [Knot], felt: Int = 0) {
+  for y in cord_top..cord_end {
+    x = hanging.x_at(y)
+    for strand in -1..=1 {
+      frame.dot(x + strand, y, if (y + strand) % 4 == 0 { :earth } else { hanging.ink })
+    }
+  }
+
+  frame.box(hanging.x - 3, cord_top - 4, 7, 8, hanging.ink)
+  ones = knots.count(knot => knot == :one)
+  for index, y in heights_of(knots) {
+    ink = if index < felt { Ink.wool } else { hanging.ink }
+    frame.paste_centered(knot_sprite(knots[index], ones, ink), hanging.x_at(y), y)
   }
 }
 
-fn knot_sprite(knot: Knot, cord: Cord, ink: Ink) -> Picture {
-  shape = if knot != :one {
-    single_knot
-  } else if cord.count % 10 == 1 {
-    figure_of_eight
-  } else {
-    one_turn
-  }
+fn knot_sprite(knot: Knot, ones: Int, ink: Ink) -> Picture {
+  shape = if knot != :one { single_knot } else if ones == 1 { figure_of_eight } else { one_turn }
 
   shape.recolored(:wool, ink).outlined()
 }

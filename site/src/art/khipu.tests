@@ -14,7 +14,7 @@ test "every count can be read back from the drawing of its cord" {
   is_hung = each(false, true)
   for count in 1..=140 {
     var frame = Picture(50, 270)
-    draw_cord(edit frame, Story(Life {}), 0, Cord { good: :fish, count })
+    draw_cord(edit frame, in_close_view(0, :maize, Story(Life {}).clock_ms), tie(count))
     if is_hung { frame = draw_hung_cord(Cord { good: :fish, count }, :maize) }
     expect bumps(frame, 34, 58) == count / 100
     expect bumps(frame, 58, 159) == count / 10 % 10

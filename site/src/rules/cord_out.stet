@@ -33,6 +33,14 @@ pub fn Feeling.has_taken_shape(self, life: Life) -> Bool {
 
 pub type CordOut = tying(Tying) | feeling(Feeling)
 
+// Returns the generation of the runner whose cord it is.
+pub fn CordOut.tied_by(self, life: Life) -> Size {
+  match self {
+    :tying(_) => life.generation()
+    :feeling(feeling) => feeling.hung.generation
+  }
+}
+
 // He needn't feel his own cord to know what it says. A bare one has nothing to read.
 pub fn CordOut.reading(self, life: Life) -> Reading? {
   match self {
