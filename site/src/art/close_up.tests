@@ -3,20 +3,12 @@ import ../rules/helpers { picturing, play_until, wamans_fish }
 import ../rules/life { Life }
 import ../rules/story { Stage }
 import ./digits { numeral }
-import ./helpers as art_helpers { count_patches, cropped, shows }
+import ./helpers as art_helpers { cropped, read_cord, shows }
 import ./ink { unwashed }
 
-// Reads the knots of one ink on a cord as a visitor would, from the pixels between the dotted
-// lines.
-fn read_cord(frame: Picture, index: Int, ink: Ink) -> Int {
-  columns = List.filled_by(15, x => 27 + 35 * index + x)
-  [(100, 34, 58), (10, 58, 159), (1, 159, 222)].sum(((worth, top, bottom)) => {
-    bumps =
-      count_patches(1, bottom - top, (_, y) => columns.count(x => frame.at(x, top + y) == ink) > 3)
-    eye = Picture.parse("wwkkkww\nwwkkkww").recolored(:wool, ink)
-    is_figure_of_eight = shows(cropped(frame, columns[0], top, columns.size, bottom - top), eye)
-    worth * if is_figure_of_eight { bumps - 1 } else { bumps }
-  })
+// Returns the strip of the close view that one of its three cords hangs in.
+fn cord_at(frame: Picture, place: Int) -> Picture {
+  cropped(frame, 27 + 35 * place, 0, 15, frame.height)
 }
 
 test "the close-up has each cord's own count, and the knots that he has felt turn white" {
@@ -26,7 +18,7 @@ test "the close-up has each cord's own count, and the knots that he has felt tur
     cords = Story(life).bundle.cords
     frame = draw_close_up(picturing(life, cords[touched].good))
     for index, dye in [Ink.maize, Ink.berry, Ink.sky] {
-      expect read_cord(frame, index, if index == touched { :wool } else { dye })
+      expect read_cord(cord_at(frame, index), if index == touched { :wool } else { dye })
         == cords[index].count
     }
   }
@@ -36,9 +28,9 @@ test "the knots below his thumb keep their color until he reaches them" {
   var story = Story(Life {})
   play_until(edit story, :carrying)
   for _ in 0..2 { story.touch(:crab) }
-  expect read_cord(draw_close_up(story), 2, :sky) == 26
+  expect read_cord(cord_at(draw_close_up(story), 2), :sky) == 26
   for _ in 0..2 { story.touch(:crab) }
-  expect read_cord(draw_close_up(story), 2, :sky) == 6
+  expect read_cord(cord_at(draw_close_up(story), 2), :sky) == 6
 }
 
 test "the margin names the hundreds, the tens and the ones" {
@@ -124,8 +116,8 @@ test "his own cord hangs alone, and shows each count as soon as it's tied, with 
   story.take_out_own_cord()
   for count in 0..=140 {
     frame = draw_close_up(story)
-    expect read_cord(frame, 1, :wool) == count and frame.at(69, 20) == :berry
-    expect read_cord(frame, 0, :maize) == 0 and read_cord(frame, 2, :sky) == 0
+    expect read_cord(cord_at(frame, 1), :wool) == count and frame.at(69, 20) == :berry
+    expect read_cord(cord_at(frame, 0), :maize) == 0 and read_cord(cord_at(frame, 2), :sky) == 0
 
     var foot = Picture(128, 48)
     foot.box(0, 0, foot.width, foot.height, :night)
@@ -138,7 +130,7 @@ test "his own cord hangs alone, and shows each count as soon as it's tied, with 
 test "Waman's cord is still red in Kusi's hands, and Kusi's own is green" {
   var story = Story(Life { errand: 14, felt: [:crab], rafter: [wamans_fish] })
   story.touch_hung(wamans_fish)
-  expect read_cord(draw_close_up(story), 1, :berry) == 102
+  expect read_cord(cord_at(draw_close_up(story), 1), :berry) == 102
   story.take_out_own_cord()
   expect draw_close_up(story).at(69, 20) == :moss
 }

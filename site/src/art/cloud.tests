@@ -1,8 +1,9 @@
 import ../rules/bundle { Good, Place, Subject }
+import ../rules/flock { Spot }
 import ../rules/imagination { imagine }
 import ../rules/life { Life }
 import ../rules/sights { Thing }
-import ./helpers { collage, count_patches, cropped, has_shape_of }
+import ./helpers { collage, cropped, has_cloud_like, patches_on }
 
 const subjects =
   Good.all.map(good => Subject.good(good)) + Place.all.map(place => Subject.place(place))
@@ -17,7 +18,7 @@ test "every counted thing is one cloud in one piece, at every size" {
   for zoom in 1..=4 {
     for beat in 0..9 {
       cloud = vapor.condense(zoom, beat)
-      expect count_patches(cloud.width, cloud.height, (x, y) => cloud.at(x, y) is not none) == 1
+      expect patches_on(cloud) == 1
     }
   }
 }
@@ -39,11 +40,7 @@ test "every cloud has the shape of its pieces' own drawings, at every size" {
   figure = imagine(life, subject)
   for zoom in 1..=4 {
     cloud = Vapor(figure).condense(zoom, 0)
-    expect has_shape_of(
-      collage(figure),
-      zoom,
-      (x, y) => cloud.at(x + 1, y + 1) is some(:wool | :maize | :sky),
-    )
+    expect has_cloud_like(cloud, Spot { x: 1, y: 1, zoom }, collage(figure))
   }
 }
 

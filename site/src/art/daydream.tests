@@ -8,7 +8,10 @@ import ../rules/narration { ingredients }
 import ../rules/rafter { HungCord }
 import ../rules/story { Stage }
 import ../rules/tying { OwnCord }
-import ./helpers as art_helpers { collage, count_patches, cropped, has_shape_of, is_at, shows }
+import ./helpers as art_helpers {
+  collage, count_layer, count_patches, cropped, has_cloud_like, has_shape_of, is_at, patches_on,
+  shows,
+}
 import ./pass { draw_pass }
 import ./scenery { Scenery }
 import ./terrain { pass_height, pass_width }
@@ -54,11 +57,7 @@ test "each cloud over the pass, and the horizon, has the shape that this runner 
       // It's still dawn, when the sky has none of the clouds' colors.
       (frame, drawing) = (draw_pass(scenery, story), collage(imagine(life, good)))
       for spot in arrange(cord.count, cord.count, story.clock_ms / beat_ms) {
-        expect has_shape_of(
-          drawing,
-          spot.zoom,
-          (x, y) => frame.at(spot.x + x, spot.y + y) is some(:wool | :maize | :sky),
-        )
+        expect has_cloud_like(frame, spot, drawing)
       }
     }
   }
@@ -70,8 +69,8 @@ test "the horizon can't be taken for more fish, rafts, crabs or cotton plants" {
   story = picturing(Life { errand }, good)
   var sky = Picture(pass_width, sky_height)
   draw_place(edit sky, story, 0)
-  draw_count(edit sky, story)
-  expect count_patches(sky.width, sky.height, (x, y) => sky.at(x, y) is not none) == count
+  sky.paste(count_layer(story), 0, 0, unwashed)
+  expect patches_on(sky) == count
 
   horizon = ingredients(imagine(story.life, :place(story.bundle.place)))
   expect ingredients(imagine(story.life, :good(good))).filter(shape => horizon.has(shape)) == []
@@ -92,13 +91,7 @@ fn plain_cloud() -> Picture {
 fn first_cloud_has_shape_of(drawing: Picture, story: Story) -> Bool {
   reading = story.reading else return false
   spot = arrange(reading.cord.count, 1, story.clock_ms / beat_ms)[0]
-  var layer = Picture(pass_width, pass_height)
-  draw_count(edit layer, story)
-  has_shape_of(
-    drawing,
-    spot.zoom,
-    (x, y) => layer.at(spot.x + x, spot.y + y) is some(:wool | :maize | :sky),
-  )
+  has_cloud_like(count_layer(story), spot, drawing)
 }
 
 test "a cloud is plain while he counts, then his guess, and the real thing only after the gift" {
@@ -184,18 +177,13 @@ test "the sea is a terrace that moves, and Cusco stands still" {
 // Reads back that the pass has just `count` of a figure, and no other cloud, over a place.
 fn expect_sky(scenery: Scenery, story: Story, count: Count, figure: Figure, place: Figure) {
   expect not find_on_horizon(scenery, story, place).is_empty()
-  var layer = Picture(pass_width, sky_height)
-  draw_count(edit layer, story)
-  expect count_patches(pass_width, sky_height, (x, y) => layer.at(x, y) is not none) == count
+  layer = count_layer(story)
+  expect patches_on(layer) == count
 
   var sky = cropped(draw_pass(scenery, story), 0, 0, pass_width, sky_height)
   expect is_at(sky, layer, 0, 0)
   for spot in arrange(count, count, story.clock_ms / beat_ms) {
-    expect has_shape_of(
-      collage(figure),
-      spot.zoom,
-      (x, y) => layer.at(spot.x + x, spot.y + y) is some(:wool | :maize | :sky),
-    )
+    expect has_cloud_like(layer, spot, collage(figure))
     sky.box(spot.x, spot.y, figure_width * spot.zoom, figure_height * spot.zoom, :night)
   }
 
@@ -247,9 +235,7 @@ test "Kusi, who remembers nothing, gathers 102 fish, and pictures Waman's and th
   var story = Story(life)
   story.touch_hung(wamans_fish)
   for count in [0, 100, 101, 102] {
-    var sky = Picture(pass_width, sky_height)
-    draw_count(edit sky, story)
-    expect count_patches(sky.width, sky.height, (x, y) => sky.at(x, y) is not none) == count
+    expect patches_on(count_layer(story)) == count
     play(edit story, 600)
   }
 

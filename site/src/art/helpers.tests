@@ -1,9 +1,13 @@
-import ../rules/flock { figure_height, figure_width }
+import ../rules/flock { Spot, figure_height, figure_width, sky_height }
 import ../rules/guesses { Figure }
+import ../rules/sights { Thing }
+import ../rules/story { Story }
+import ./daydream { draw_count }
 import ./familiar_sprites { familiar_sprite }
-import ./ink { unwashed }
+import ./ink { Ink, unwashed }
 import ./picture { Picture }
 import ./real_sprites { real_sprite }
+import ./terrain { pass_width }
 
 // Counts the separate patches of marked pixels, as an eye would. Corners count as touching.
 pub fn count_patches(width: Int, height: Int, is_marked: fn(Int, Int) -> Bool) -> Int {
@@ -21,6 +25,18 @@ pub fn count_patches(width: Int, height: Int, is_marked: fn(Int, Int) -> Bool) -
   }
 
   patches
+}
+
+// Counts the separate things that are drawn on a clear layer.
+pub fn patches_on(layer: Picture) -> Int {
+  count_patches(layer.width, layer.height, (x, y) => layer.at(x, y) is not none)
+}
+
+// Returns the counted clouds, with nothing behind them.
+pub fn count_layer(story: Story) -> Picture {
+  var layer = Picture(pass_width, sky_height)
+  draw_count(edit layer, story)
+  layer
 }
 
 pub fn is_at(frame: Picture, sprite: Picture, left: Int, top: Int) -> Bool {
@@ -87,4 +103,62 @@ pub fn has_shape_of(drawing: Picture, zoom: Int, is_lit: fn(Int, Int) -> Bool) -
       }
     }
   }
+}
+
+// Says whether the cloud at a spot has a drawing's shape. Nothing else there may be as pale.
+pub fn has_cloud_like(frame: Picture, spot: Spot, drawing: Picture) -> Bool {
+  has_shape_of(
+    drawing,
+    spot.zoom,
+    (x, y) => frame.at(spot.x + x, spot.y + y) is some(:wool | :maize | :sky),
+  )
+}
+
+pub fn shows_thing(frame: Picture, thing: Thing) -> Bool {
+  sprite = familiar_sprite(thing)
+
+  // The moon is all one color, so unless the yellow has to stop at its edge, thatch would pass for
+  // it.
+  if thing == :moon {
+    moon = sprite.enlarged(2)
+    return any top in 0..sky_height {
+      any left in 0..pass_width {
+        has_shape_of(moon, 1, (x, y) => frame.at(left + x, top + y) == :maize)
+      }
+    }
+  }
+
+  [sprite.outlined(), sprite.outlined().mirrored(), sprite.enlarged(2)].any(
+    form => shows(frame, form)
+  )
+}
+
+// Reads the knots of one ink as a visitor would, from a picture that has just one cord in it. The
+// hundreds, the tens and the ones each have a stretch of rows between the dotted lines.
+pub fn read_cord(strip: Picture, ink: Ink) -> Int {
+  [(100, 34, 58), (10, 58, 159), (1, 159, 222)].sum(((worth, top, bottom)) => {
+    stretch = cropped(strip, 0, top, strip.width, bottom - top)
+    digit = if worth == 1 { ones_in(stretch, ink) } else { bumps_in(stretch, ink) }
+    expect digit <= 9
+    worth * digit
+  })
+}
+
+// A knot is wider than the cord's three strands.
+fn bumps_in(stretch: Picture, ink: Ink) -> Int {
+  columns = List.filled_by(stretch.width, x => x)
+  count_patches(1, stretch.height, (_, y) => columns.count(x => stretch.at(x, y) == ink) > 3)
+}
+
+// A lone one has to be a figure of eight. Only that has holes in it, one in each of its two loops.
+fn ones_in(stretch: Picture, ink: Ink) -> Int {
+  bumps = bumps_in(stretch, ink)
+  holes = count_patches(1, stretch.height, (_, y) => any x in 0..stretch.width {
+    stretch.at(x, y) == :night and stretch.at(x - 2, y) == ink and stretch.at(x + 2, y) == ink
+  })
+
+  eye = Picture.parse("wwkkkww\nwwkkkww").recolored(:wool, ink)
+  if (bumps, holes) == (2, 2) and shows(stretch, eye) { return 1 }
+  expect holes == 0 and bumps != 1
+  bumps
 }

@@ -1,14 +1,6 @@
 import ../rules/helpers as rules_helpers { picturing }
 import ../rules/life { Life }
-import ./helpers { count_patches }
-
-// Counts the bumps between two heights from the pixels alone. A knot is wider than the cord.
-fn bumps(frame: Picture, top: Int, bottom: Int) -> Int {
-  count_patches(1, bottom - top, (_, y) => {
-    inked = List.filled_by(frame.width, x => x).filter(x => frame.at(x, top + y) == :maize)
-    inked.size > 3
-  })
-}
+import ./helpers { read_cord }
 
 test "every count can be read back from the drawing of its cord" {
   is_hung = each(false, true)
@@ -16,17 +8,7 @@ test "every count can be read back from the drawing of its cord" {
     var frame = Picture(50, 270)
     draw_cord(edit frame, in_close_view(0, :maize, Story(Life {}).clock_ms), tie(count))
     if is_hung { frame = draw_hung_cord(Cord { good: :fish, count }, :maize) }
-    expect bumps(frame, 34, 58) == count / 100
-    expect bumps(frame, 58, 159) == count / 10 % 10
-
-    // Only a figure of eight has holes in it, one in each of its two loops.
-    holes = count_patches(1, 60, (_, y) => any x in 2..48 {
-      frame.at(x, 160 + y) == :night
-        and frame.at(x - 2, 160 + y) == :maize
-        and frame.at(x + 2, 160 + y) == :maize
-    })
-
-    expect (bumps(frame, 159, 222), holes) == if count % 10 == 1 { (2, 2) } else { (count % 10, 0) }
+    expect read_cord(frame, :maize) == count
   }
 }
 

@@ -5,8 +5,9 @@ import ../rules/helpers { picturing, play, play_until }
 import ../rules/life { Life }
 import ../rules/sights { Thing, has_seen }
 import ../rules/story { Stage }
-import ./familiar_sprites { familiar_sprite }
-import ./helpers as art_helpers { count_patches, cropped, has_shape_of, shows }
+import ./helpers as art_helpers {
+  count_layer, count_patches, cropped, patches_on, shows, shows_thing,
+}
 import ./ink { Ink }
 import ./real_sprites { real_sprite }
 
@@ -39,10 +40,7 @@ test "every cord of three lifetimes gets as many separate clouds as it counts" {
     for cord in for_errand(errand).cords {
       var story = picturing(Life { errand }, cord.good)
       play(edit story, errand * 300)
-      var frame = Picture(pass_width, pass_height)
-      daydream.draw_count(edit frame, story)
-      expect count_patches(pass_width, sky_height, (x, y) => frame.at(x, y) is not none)
-        == cord.count
+      expect patches_on(count_layer(story)) == cord.count
     }
   }
 }
@@ -75,25 +73,6 @@ test "a keepsake redraws its own part of the sky, and a new runner redraws it al
   ]
   changes = lives.map(life => differences(scenery, guessed, picturing(life, :fish)))
   expect changes == [(true, false), (false, true), (false, false), (true, true)]
-}
-
-fn shows_thing(frame: Picture, thing: Thing) -> Bool {
-  sprite = familiar_sprite(thing)
-
-  // The moon is all one color, so unless the yellow has to stop at its edge, thatch would pass for
-  // it.
-  if thing == :moon {
-    moon = sprite.enlarged(2)
-    return any top in 0..sky_height {
-      any left in 0..pass_width {
-        has_shape_of(moon, 1, (x, y) => frame.at(left + x, top + y) == :maize)
-      }
-    }
-  }
-
-  [sprite.outlined(), sprite.outlined().mirrored(), sprite.enlarged(2)].any(
-    form => shows(frame, form)
-  )
 }
 
 test "everything that a runner is said to have seen comes into view as he runs" {

@@ -1,5 +1,5 @@
 import ../rules/sights { Thing, is_around }
-import ./helpers { shows }
+import ./helpers { shows_thing }
 import ./terrain { pass_height, pass_width }
 
 test "the things that a runner is said to have seen are just those that are drawn on his pass" {
@@ -16,12 +16,6 @@ test "the things that a runner is said to have seen are just those that are draw
     }
   )
 
-  drawn = Thing.all.filter(thing => {
-    sprite = familiar_sprite(thing)
-    [sprite.outlined(), sprite.outlined().mirrored(), sprite.enlarged(2)].any(
-      form => views.any(frame => shows(frame, form))
-    )
-  })
-
+  drawn = Thing.all.filter(thing => views.any(frame => shows_thing(frame, thing)))
   expect drawn == Thing.all.filter(thing => is_around(home, thing))
 }
